@@ -1,0 +1,26 @@
+test "an alphabet keeps its characters, of any script" {
+  expect Alphabet("0123456789").chars == Alphabet.digits().chars
+  expect Alphabet("Ж7茶★").chars == ['Ж', '7', '茶', '★']
+}
+
+expect Alphabet(each("", "A")) fails :too_few_characters
+expect Alphabet("ACA") fails :repeated('A')
+expect Alphabet("Жж", allow_look_alikes: true) fails :repeated('ж')
+
+test "a character that can't be seen by itself is refused" {
+  c = each(' ', '\n', '\u{a0}', '\u{200b}', '\u{301}', '\u{3164}')
+  expect Alphabet("AC{c}") fails :not_visible(_)
+}
+
+test "look-alikes are refused unless they're allowed" {
+  expect Alphabet("0AO") fails :look_alike('0', 'O')
+  expect Alphabet("l1") fails :look_alike('l', '1')
+  expect Alphabet("A\u{410}") fails :look_alike('A', '\u{410}')
+  expect Alphabet("0123456789ABCDEF", allow_look_alikes: true).chars.size == 16
+}
+
+test "a typed code is trimmed and put in the alphabet's case, and nothing else is guessed" {
+  alphabet = Alphabet("0Acж")
+  expect alphabet.normalize(" aCЖ\u{a0}") == "Acж"
+  expect alphabet.normalize("O a") == "O A"
+}
