@@ -1,0 +1,128 @@
+// Draws codes that one slip can't turn into each other.
+//
+// A code is random but for its last character, which makes its checksum 1. The checksum is the one
+// in ISO 7064's MOD 11-2, with the smallest odd modulus that covers the alphabet. Here a "digit" is
+// a character's position in the alphabet.
+
+part lemmas/codes
+
+import ./alphabet { Alphabet }
+import ./dice { Dice }
+
+// Two codes differ in at least two positions, and no swap of neighbors turns the first into the
+// second.
+pub spec fn are_apart(a: [Int], b: [Int]) -> Bool {
+  a.size == b.size
+    and (any i in 0..a.size {
+      any j in 0..i { a[i] != b[i] and a[j] != b[j] }
+    })
+    and every i in 1..a.size { a[..i - 1] + [a[i], a[i - 1]] + a[i + 1..] != b }
+}
+
+pub spec fn are_all_apart(codes: [Text]) -> Bool {
+  every i in 0..codes.size {
+    every j in 0..codes.size {
+      i == j or are_apart(utf8_chars(codes[i]), utf8_chars(codes[j]))
+    }
+  }
+}
+
+// Returns the fewest characters that leave room for this many codes.
+pub fn shortest_length(alphabet: Alphabet, count: Size) -> Int {
+  claim result >= 1
+
+  base = alphabet.chars.size
+  var length = 1, bodies: i128 = 1, capacity: i128 = 1
+  while capacity < count {
+    invariant 1 <= capacity <= bodies <= 2 * capacity
+    decreases max(2 * count - bodies, 0)
+
+    length += 1
+    bodies *= base
+
+    // An even base lacks one check digit, and the bodies that need it are the next shorter codes.
+    capacity = if base % 2 == 1 { bodies } else { bodies - capacity }
+  }
+
+  length
+}
+
+// Every list of `count` different codes is equally likely.
+pub fn draw_codes(alphabet: Alphabet, length: Size, count: Size, edit dice: Dice) -> List<Text> {
+  require length >= shortest_length(alphabet, count)
+  claim result.size == count and are_all_apart(result)
+
+  base = alphabet.chars.size
+  var drawn = Set<List<Int>>()
+  while drawn.size < count {
+    invariant drawn.size <= count
+    invariant every digits in drawn { is_code(digits, base, length) }
+
+    if try_code(base, length, edit dice) is some(digits) { drawn.add(digits) }
+  }
+
+  spell_all(drawn.keys(), alphabet, length)
+}
+
+// Draws all but the last digit, and returns none if the alphabet lacks the one that has to follow.
+fn try_code(base: Size, length: Size, edit dice: Dice) -> List<Int>? {
+  require base >= 2 and length >= 1
+  claim if result is some(code) { is_code(code, base, length) }
+
+  modulus = modulus_for(base)
+  var digits = List<Int>(), sum = 0
+  for at in 0..length - 1 {
+    invariant digits.size == at and are_below(digits, base) and sum == checksum(digits, modulus)
+
+    digit = dice.below(base)
+    digits.push(digit)
+    sum = (2 * sum + digit) % modulus
+  }
+
+  check_digit = (1 + 2 * (modulus - sum)) % modulus
+  if check_digit >= base { return none }
+  digits.push(check_digit)
+  digits
+}
+
+// The modulus has to be odd, or doubling would give two sums the same remainder.
+fn modulus_for(base: Size) -> Int {
+  if base % 2 == 1 { base } else { base + 1 }
+}
+
+fn spell_all(codes: [List<Int>], alphabet: Alphabet, length: Size) -> List<Text> {
+  proved require every code in codes { is_code(code, alphabet.chars.size, length) }
+  proved require every i in 0..codes.size {
+    every j in 0..i { codes[i] != codes[j] }
+  }
+
+  claim result.size == codes.size and are_all_apart(result)
+
+  var texts = List<Text>()
+  for at, code in codes {
+    invariant texts.size == at
+    invariant every i in 0..at { spells(utf8_chars(texts[i]), codes[i], alphabet) }
+
+    texts.push(spell(code, alphabet))
+  }
+
+  prove every i in 0..texts.size {
+    every j in 0..texts.size {
+      i == j or are_apart(utf8_chars(texts[i]), utf8_chars(texts[j]))
+    }
+  } by {
+    if i != j {
+      codes_are_apart(codes[i], codes[j], alphabet.chars.size, length)
+      spelling_keeps_apart(codes[i], codes[j], utf8_chars(texts[i]), utf8_chars(texts[j]), alphabet)
+    }
+  }
+
+  texts
+}
+
+fn spell(digits: [Int], alphabet: Alphabet) -> Text {
+  proved require are_below(digits, alphabet.chars.size)
+  claim spells(utf8_chars(result), digits, alphabet)
+
+  Text.from_chars(digits.map(digit => alphabet.chars[digit]))
+}

@@ -1,0 +1,49 @@
+import sim
+
+// The rule in SPEC.md's words, with no checksum in it.
+fn can_be_confused(first: Str, second: Str) -> Bool {
+  a = first.char_list()
+  b = second.char_list()
+  if List.filled_by(a.size, i => a[i] != b[i]).count(differs => differs) < 2 { return true }
+  for i in 1..a.size {
+    var swapped = copy a
+    swapped.swap(i - 1, i)
+    if swapped == b { return true }
+  }
+
+  false
+}
+
+expect can_be_confused("123", each("123", "128", "213", "132"))
+  and not can_be_confused("123", "145")
+
+fn first_letters(count: Size) -> Alphabet { Alphabet("AЖ3茶CEFHJKMN".first_chars(count)) }
+
+test "no two codes can be confused" (random: [u8]) {
+  alphabet = first_letters(2 + Sim.below(11))
+  count = Sim.below(40)
+  length = shortest_length(alphabet, count) + Sim.below(2)
+  var dice = Dice(random, "test")
+  codes = draw_codes(alphabet, length, count, edit dice)
+  expect codes.size == count
+  for at, code in codes {
+    expect code.char_count() == length and code.chars.all(c => alphabet.chars.has(c))
+    expect not codes[..at].any(other => can_be_confused(code, other))
+  }
+}
+
+// If the room were overstated, drawing would never end.
+test "the shortest length grows exactly when the codes run out" {
+  base = each(2..=7)
+  length = each(1..=4)
+  var dice = Dice("random", "test"), found = Set<List<Int>>()
+  for _ in 0..20 * base.pow(length - 1) {
+    if try_code(base, length, edit dice) is some(code) { found.add(code) }
+  }
+
+  expect shortest_length(first_letters(base), found.size) <= length
+  expect shortest_length(first_letters(base), found.size + 1) > length
+}
+
+expect shortest_length(Alphabet.digits(), 91) == 3 and shortest_length(Alphabet.digits(), 92) == 4
+expect shortest_length(Alphabet("01"), 1 << 56) == 58
