@@ -4,6 +4,15 @@
 pub module
 
 import ./src/alphabet
+import ./src/plan
+import ./src/refusal
+import ./src/sheet
+import ./src/study
 
 pub type Alphabet = alphabet.Alphabet
 pub type AlphabetError = alphabet.AlphabetError
+pub type Plan = plan.Plan
+pub type PlanError = plan.PlanError
+pub type Study = study.Study
+pub type Refusal = refusal.Refusal
+pub type Sheet = sheet.Sheet

@@ -1,0 +1,48 @@
+// Everything about a study that's left to chance. Samples and judges are only numbers here.
+
+import ./codes { are_all_apart, are_apart, draw_codes }
+import ./dice { Dice }
+import ./order { draw_order, serves_all }
+import ./plan { Shape }
+
+pub type Layout {
+  pub readonly sample_count: Size,
+  pub readonly sheet_size: Size,
+  codes: List<Text>,                     // The first judge's codes, then the second's, and so on.
+  pub readonly orders: List<List<Int>>,  // For each judge, the sample under each of their codes.
+}
+  claim @codes.size == @orders.size * @sheet_size and are_all_apart(@codes)
+  claim every order in @orders {
+    order.size == @sheet_size and serves_all(order, @sample_count)
+  }
+
+pub fn Layout.draw(shape: Shape, random: [u8]) -> Layout {
+  claim result.sample_count == shape.sample_count and result.orders.size == shape.judge_count
+  claim result.sheet_size == shape.sample_count + shape.repeats
+
+  // The codes have dice of their own, so they don't depend on what's served under them.
+  var code_dice = Dice(random, "codes"), order_dice = Dice(random, "orders")
+  sheet_size = shape.sample_count + shape.repeats
+  codes =
+    draw_codes(shape.alphabet, shape.code_length, shape.judge_count * sheet_size, edit code_dice)
+
+  var orders = List<List<Int>>()
+  for _ in 0..shape.judge_count {
+    orders.push(draw_order(shape.sample_count, shape.repeats, edit order_dice))
+  }
+
+  Layout { sample_count: shape.sample_count, sheet_size, codes, orders }
+}
+
+pub fn Layout.codes_of(self, judge: Size) -> [Text] {
+  require judge < @orders.size
+  claim result.size == @sheet_size
+
+  @codes[judge * @sheet_size..(judge + 1) * @sheet_size]
+}
+
+pub proof fn servings_are_apart(layout: Layout, a: Size, i: Size, b: Size, j: Size) {
+  require a < layout.orders.size and b < layout.orders.size
+  require i < layout.sheet_size and j < layout.sheet_size and (a != b or i != j)
+  claim are_apart(utf8_chars(layout.codes_of(a)[i]), utf8_chars(layout.codes_of(b)[j]))
+}

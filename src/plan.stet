@@ -1,0 +1,84 @@
+// What the coordinator asks for.
+
+import unicode
+
+import ./alphabet { Alphabet }
+import ./codes { shortest_length }
+
+// Shorter codes look like ranks or grades, which sway a judge.
+const usual_code_length = 3
+
+// With fewer, a judge could try them all until one gave their sheet, and so have the key.
+pub const min_random_bytes = 16
+
+pub data Plan {
+  samples: List<Text>,
+  judges: List<Text>,
+  repeats: Size,  // How many extra servings each judge gets.
+  alphabet: Alphabet = Alphabet.digits(),
+  code_length: Size? = none,  // If this is none, it's 3, or more if the study needs more codes.
+}
+
+// All that the draw is told of a plan. It has no names, so a code can't depend on one.
+pub data Shape {
+  sample_count: Size,
+  judge_count: Size,
+  repeats: Size,
+  alphabet: Alphabet,
+  code_length: Size,
+}
+
+pub type PlanError =
+  | no_samples
+  | no_judges
+  | blank_name
+  | repeated_name(Text)
+  | too_many_servings
+  | too_few_random_bytes
+  | codes_too_short(shortest: Int)
+
+PlanError is Shown {
+  fn text(self) -> Text {
+    match self {
+      :no_samples => "a study needs at least one sample"
+      :no_judges => "a study needs at least one judge"
+      :blank_name => "every sample and judge needs a name"
+      :repeated_name(name) => "{name} is listed twice"
+      :too_many_servings => "the study has more servings than a list can hold"
+      :too_few_random_bytes => "a study needs at least {min_random_bytes} random bytes"
+      :codes_too_short(shortest) => "this study needs a code_length of at least {shortest}"
+    }
+  }
+}
+
+// Checks the plan, and leaves its names behind.
+pub fn shape_of(plan: Plan) -> Shape fails PlanError {
+  if plan.samples.is_empty() { fail :no_samples }
+  if plan.judges.is_empty() { fail :no_judges }
+  check_names(plan.samples)
+  check_names(plan.judges)
+
+  servings =
+    Size.of(i128(plan.samples.size + plan.repeats) * plan.judges.size) else fail :too_many_servings
+  shortest = shortest_length(plan.alphabet, servings)
+  code_length = plan.code_length else max(shortest, usual_code_length)
+  if code_length < shortest { fail :codes_too_short(shortest) }
+
+  Shape {
+    sample_count: plan.samples.size,
+    judge_count: plan.judges.size,
+    repeats: plan.repeats,
+    alphabet: plan.alphabet,
+    code_length,
+  }
+}
+
+// Nobody who read the key could tell "Ann" from "ann ", so those count as one name.
+fn check_names(names: [Text]) fails PlanError {
+  var seen = Set<Text>()
+  for name in names {
+    key = unicode.name_key(name)
+    if key.is_empty() { fail :blank_name }
+    if not seen.add(key) { fail :repeated_name(name) }
+  }
+}
