@@ -4,6 +4,8 @@
 pub module
 
 import ./src/alphabet
+import ./src/event
+import ./src/logbook
 import ./src/plan
 import ./src/refusal
 import ./src/sheet
@@ -16,3 +18,8 @@ pub type PlanError = plan.PlanError
 pub type Study = study.Study
 pub type Refusal = refusal.Refusal
 pub type Sheet = sheet.Sheet
+pub type Score = event.Score
+pub type Stamp = event.Stamp
+pub type Event = event.Event
+pub type Action = event.Action
+pub type Stage = logbook.Stage

@@ -9,6 +9,7 @@ pub type Layout {
   pub readonly sample_count: Size,
   pub readonly sheet_size: Size,
   codes: List<Text>,                     // The first judge's codes, then the second's, and so on.
+  owners: Map<Text, Size>,               // The judge who has each code.
   pub readonly orders: List<List<Int>>,  // For each judge, the sample under each of their codes.
 }
   claim @codes.size == @orders.size * @sheet_size and are_all_apart(@codes)
@@ -26,12 +27,15 @@ pub fn Layout.draw(shape: Shape, random: [u8]) -> Layout {
   codes =
     draw_codes(shape.alphabet, shape.code_length, shape.judge_count * sheet_size, edit code_dice)
 
+  var owners = Map<Text, Size>()
+  for at, code in codes { owners[code] = at / sheet_size }
+
   var orders = List<List<Int>>()
   for _ in 0..shape.judge_count {
     orders.push(draw_order(shape.sample_count, shape.repeats, edit order_dice))
   }
 
-  Layout { sample_count: shape.sample_count, sheet_size, codes, orders }
+  Layout { sample_count: shape.sample_count, sheet_size, codes, owners, orders }
 }
 
 pub fn Layout.codes_of(self, judge: Size) -> [Text] {
@@ -40,6 +44,8 @@ pub fn Layout.codes_of(self, judge: Size) -> [Text] {
 
   @codes[judge * @sheet_size..(judge + 1) * @sheet_size]
 }
+
+pub fn Layout.owner_of(self, code: Str) -> Size? { @owners.get(code) }
 
 pub proof fn servings_are_apart(layout: Layout, a: Size, i: Size, b: Size, j: Size) {
   require a < layout.orders.size and b < layout.orders.size

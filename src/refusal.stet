@@ -1,11 +1,24 @@
 // Why a study won't do what it was asked. A call that's refused changes nothing.
 
-pub type Refusal = | unknown_judge(Text)
+pub type Refusal =
+  | unknown_judge(Text)
+  | unknown_code(Text)
+  | another_judges_code(Text)
+  | unscored(codes: List<Text>)
+  | scoring_closed(judge: Text)
+  | unsigned
+  | no_reason
 
 Refusal is Shown {
   fn text(self) -> Text {
     match self {
       :unknown_judge(name) => "{name} isn't one of the judges"
+      :unknown_code(code) => "{code} isn't a code in this study, and may have been misread"
+      :another_judges_code(code) => "{code} is on another judge's sheet"
+      :unscored(codes) => "there's no score for {codes.join(", ")}"
+      :scoring_closed(judge) => "{judge}'s scoring is already closed"
+      :unsigned => "the stamp has to say who is acting"
+      :no_reason => "an override needs a reason"
     }
   }
 }

@@ -1,4 +1,4 @@
-import blindlabels { Plan, Study }
+import blindlabels { Plan, Stamp, Study }
 
 pub const random = "these stand in for random bytes"
 
@@ -7,3 +7,10 @@ pub fn tea_plan() -> Plan {
 }
 
 pub fn tea_study() -> Study { Study(tea_plan(), random) }
+
+pub fn signed(name: Str) -> Stamp { Stamp { by: name, at: Moment.epoch() } }
+
+pub fn score_and_lock(edit study: Study, judge: Str) {
+  for code in study.sheet(judge).codes { study.score(judge, code, 5, signed(judge)) }
+  study.lock(judge, signed(judge))
+}
