@@ -5,6 +5,7 @@ pub module
 
 import ./src/alphabet
 import ./src/event
+import ./src/key
 import ./src/logbook
 import ./src/plan
 import ./src/refusal
@@ -23,3 +24,5 @@ pub type Stamp = event.Stamp
 pub type Event = event.Event
 pub type Action = event.Action
 pub type Stage = logbook.Stage
+pub type Key = key.Key
+pub type KeyRow = key.KeyRow

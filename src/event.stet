@@ -10,5 +10,7 @@ pub type Action =
   | scored(judge: Text, code: Text, score: Score)
   | locked(judge: Text)
   | overrode_lock(judge: Text, reason: Text)
+  | opened_groups(judge: Text)
+  | opened_identities(judge: Text)
 
 pub data Event { stamp: Stamp, action: Action }

@@ -11,6 +11,7 @@ pub type Layout {
   codes: List<Text>,                     // The first judge's codes, then the second's, and so on.
   owners: Map<Text, Size>,               // The judge who has each code.
   pub readonly orders: List<List<Int>>,  // For each judge, the sample under each of their codes.
+  pub readonly groups: List<Int>,        // Each sample's anonymous group.
 }
   claim @codes.size == @orders.size * @sheet_size and are_all_apart(@codes)
   claim every order in @orders {
@@ -35,7 +36,10 @@ pub fn Layout.draw(shape: Shape, random: [u8]) -> Layout {
     orders.push(draw_order(shape.sample_count, shape.repeats, edit order_dice))
   }
 
-  Layout { sample_count: shape.sample_count, sheet_size, codes, owners, orders }
+  var group_dice = Dice(random, "groups")
+  groups = group_dice.permutation(shape.sample_count)
+
+  Layout { sample_count: shape.sample_count, sheet_size, codes, owners, orders, groups }
 }
 
 pub fn Layout.codes_of(self, judge: Size) -> [Text] {

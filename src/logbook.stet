@@ -6,7 +6,7 @@ import ./event { Action, Event, Score }
 import ./refusal { Refusal }
 
 // How far a judge has got. Scoring is closed by a lock or an override.
-pub type Stage = scoring | closed
+pub type Stage = scoring | closed | groups_open | identities_open
 
 pub type Logbook {
   pub readonly events: List<Event> = [],
@@ -17,13 +17,44 @@ pub type Logbook {
     (@stage(judge) != :scoring) == @events.any(event => closes(event.action, judge))
   }
 
+  claim every judge: Text {
+    @are_groups_open(judge) == @events.any(event => event.action == :opened_groups(judge))
+  }
+
+  claim every judge: Text {
+    (@stage(judge) == :identities_open)
+      == @events.any(event => event.action == :opened_identities(judge))
+  }
+
+  // Every opening comes after that judge's lock or override.
+  claim every at, event in @events {
+    if event.action is :opened_groups(judge) | :opened_identities(judge) {
+      any earlier in 0..at { closes(@events[earlier].action, judge) }
+    }
+  }
+
+  // No score comes from a judge who could have seen their key.
+  claim every at, event in @events {
+    if event.action is :scored(judge, _, _) {
+      every earlier in 0..at { not opens(@events[earlier].action, judge) }
+    }
+  }
+
 pub spec fn closes(action: Action, judge: Str) -> Bool {
   action is :locked(name) | :overrode_lock(name, _) and name == judge
+}
+
+spec fn opens(action: Action, judge: Str) -> Bool {
+  action is :opened_groups(name) | :opened_identities(name) and name == judge
 }
 
 pub fn Logbook.new() -> Logbook { Logbook {} }
 
 pub fn Logbook.stage(self, judge: Str) -> Stage { @stages.get(judge) else :scoring }
+
+pub fn Logbook.are_groups_open(self, judge: Str) -> Bool {
+  @stage(judge) is :groups_open | :identities_open
+}
 
 pub fn Logbook.score(self, judge: Str, code: Str) -> Score? { @scores.get((judge, code)) }
 
@@ -45,6 +76,17 @@ pub fn Logbook.add(edit self, event: Event) fails Refusal {
       if is_blank(reason) { fail :no_reason }
       @check_scoring(judge)
       @stages[judge] = :closed
+    }
+    :opened_groups(judge) => match @stage(judge) {
+      :scoring => fail :still_scoring(judge)
+      :closed => @stages[judge] = :groups_open
+      :groups_open | :identities_open => fail :already_open(judge)
+    }
+    :opened_identities(judge) => match @stage(judge) {
+      :scoring => fail :still_scoring(judge)
+      :closed => fail :groups_come_first(judge)
+      :groups_open => @stages[judge] = :identities_open
+      :identities_open => fail :already_open(judge)
     }
   }
 

@@ -6,6 +6,9 @@ pub type Refusal =
   | another_judges_code(Text)
   | unscored(codes: List<Text>)
   | scoring_closed(judge: Text)
+  | still_scoring(judge: Text)
+  | groups_come_first(judge: Text)
+  | already_open(judge: Text)
   | unsigned
   | no_reason
 
@@ -17,6 +20,9 @@ Refusal is Shown {
       :another_judges_code(code) => "{code} is on another judge's sheet"
       :unscored(codes) => "there's no score for {codes.join(", ")}"
       :scoring_closed(judge) => "{judge}'s scoring is already closed"
+      :still_scoring(judge) => "{judge}'s key stays shut until a lock or an override"
+      :groups_come_first(judge) => "{judge}'s groups have to be opened before their identities"
+      :already_open(judge) => "that stage of {judge}'s key is already open"
       :unsigned => "the stamp has to say who is acting"
       :no_reason => "an override needs a reason"
     }

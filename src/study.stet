@@ -1,8 +1,9 @@
 // A study holds the key. This is the only module that sees names and the layout together.
 
 import ./event { Event, Score, Stamp }
+import ./key { Key, KeyRow, group_name }
 import ./layout { Layout }
-import ./logbook { Logbook, Stage }
+import ./logbook { Logbook, Stage, closes }
 import ./plan { Plan, PlanError, min_random_bytes, shape_of }
 import ./refusal { Refusal }
 import ./sheet { Sheet }
@@ -70,13 +71,54 @@ pub fn Study.override_lock(edit self, judge: Str, reason: Str, stamp: Stamp) fai
   @apply(Event { stamp, action: :overrode_lock(judge, reason) })
 }
 
+// Adds a judge's rows to the key, with each serving's group but not its sample.
+pub fn Study.open_groups(edit self, judge: Str, stamp: Stamp) fails Refusal {
+  @apply(Event { stamp, action: :opened_groups(judge) })
+}
+
+// Adds the samples' names to a judge's rows of the key.
+pub fn Study.open_identities(edit self, judge: Str, stamp: Stamp) fails Refusal {
+  @apply(Event { stamp, action: :opened_identities(judge) })
+}
+
+// Returns as much of the key as has been opened.
+pub fn Study.key(self) -> Key {
+  claim every row in result.rows { is_cleared(row, @log()) }
+
+  var rows = List<KeyRow>()
+  for seat, judge in @plan.judges {
+    if not @logbook.are_groups_open(judge) { continue }
+    is_named = @logbook.stage(judge) == :identities_open
+    for position, code in @layout.codes_of(seat) {
+      sample = @layout.orders[seat][position]
+      rows.push(KeyRow {
+        judge,
+        code,
+        score: @logbook.score(judge, code),
+        group: group_name(@layout.groups[sample]),
+        sample: if is_named { @plan.samples[sample] } else { none },
+      })
+    }
+  }
+
+  Key { rows }
+}
+
+// The log has the judge's lock or override, and an opening for all that the row shows.
+spec fn is_cleared(row: KeyRow, log: [Event]) -> Bool {
+  log.any(event => closes(event.action, row.judge))
+    and log.any(event => event.action == :opened_groups(row.judge))
+    and (row.sample is none or log.any(event => event.action == :opened_identities(row.judge)))
+}
+
 // Every change to a study goes through here.
 fn Study.apply(edit self, event: Event) fails Refusal {
   claim if succeeds { @log() == (old self).log() + [event] } else { identical(self, old self) }
 
   match event.action {
     :scored(judge, code, _) => @check_code(judge, code)
-    :locked(judge) | :overrode_lock(judge, _) => _ = @seat_of(judge)
+    :locked(judge) | :overrode_lock(judge, _) | :opened_groups(judge) | :opened_identities(judge) =>
+      _ = @seat_of(judge)
   }
 
   @logbook.add(event)

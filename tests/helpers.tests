@@ -14,3 +14,9 @@ pub fn score_and_lock(edit study: Study, judge: Str) {
   for code in study.sheet(judge).codes { study.score(judge, code, 5, signed(judge)) }
   study.lock(judge, signed(judge))
 }
+
+pub fn force_open(edit study: Study, judge: Str) {
+  study.override_lock(judge, "a test", signed("Dee"))
+  study.open_groups(judge, signed("Dee"))
+  study.open_identities(judge, signed("Dee"))
+}

@@ -1,0 +1,27 @@
+// As much of a study's key as has been opened. It can be handed on, since it holds nothing else.
+
+import ./event { Score }
+
+// The rows are in the plan's order of judges, and then in the order of serving.
+pub data Key { rows: List<KeyRow> }
+
+pub data KeyRow {
+  judge: Text,
+  code: Text,
+  score: Score?,
+  group: Text,    // A sample's servings share a group, whichever judge had them.
+  sample: Text?,  // This is none until the judge's identities are opened.
+}
+
+// Names the groups A to Z, then AA, AB and so on.
+pub fn group_name(number: Size) -> Text {
+  var letters = List<Char>(), left = number + 1
+  while left > 0 {
+    letters.insert(0, Char(u8('A' + (left - 1) % 26)))
+    left = (left - 1) / 26
+  }
+
+  Text.from_chars(letters)
+}
+
+expect [0, 25, 26, 27, 701, 702].map(n => group_name(n)) == ["A", "Z", "AA", "AB", "ZZ", "AAA"]

@@ -1,0 +1,96 @@
+import blindlabels { Plan, Score, Study }
+
+import ./helpers { force_open, score_and_lock, signed, tea_plan, tea_study }
+
+test "a judge's key opens to groups and then to identities, once they've locked" {
+  var study = tea_study()
+  dee = signed("Dee")
+  expect study.open_groups("Ann", dee) fails :still_scoring("Ann")
+  expect study.open_identities("Ann", dee) fails :still_scoring("Ann")
+
+  score_and_lock(edit study, "Ann")
+  expect study.open_identities("Ann", dee) fails :groups_come_first("Ann")
+  expect study.key().rows.is_empty()
+
+  study.open_groups("Ann", dee)
+  expect study.key().rows.map(row => row.code) == study.sheet("Ann").codes
+  expect study.key().rows.all(row => row.sample is none and row.score == 5)
+  expect study.open_groups("Ann", dee) fails :already_open("Ann")
+
+  study.open_identities("Ann", dee)
+  expect Set.of(study.key().rows.filter_map(row => row.sample)) == Set.of(tea_plan().samples)
+  expect study.open_groups("Bo", dee) fails :still_scoring("Bo")
+  expect study.open_groups("Cy", dee) fails :unknown_judge("Cy")
+}
+
+test "each sample has a group of its own, which is the same for every judge" (seed: u32) {
+  var study = Study(tea_plan(), seed.zero_pad(16))
+  for judge in ["Ann", "Bo"] { force_open(edit study, judge) }
+  rows = study.key().rows
+  expect Set.of(rows.map(row => row.group)).keys().sorted() == ["A", "B", "C"]
+  expect Set.of(rows.map(row => (row.group, row.sample))).size == 3
+}
+
+test "neither the lowest code nor group A favors a sample" {
+  var lowest = Map<Text?, Int>(), in_group_a = Map<Text?, Int>()
+  for seed in 0..3000 {
+    var study = Study(Plan { ..tea_plan(), judges: ["Ann"] }, seed.zero_pad(16))
+    force_open(edit study, "Ann")
+    rows = study.key().rows
+    lowest.increment(rows.sorted_by(row => row.code[..])[0].sample)
+    in_group_a.increment(rows.filter(row => row.group == "A")[0].sample)
+  }
+
+  for counts in [lowest, in_group_a] {
+    expect counts.size == 3 and counts.all((_, count) => 900 <= count <= 1100)
+  }
+}
+
+type Position = Int where 0 <= it < 5
+type Call = score(Position, Score) | lock | override_lock | open_groups | open_identities
+
+fn make(edit study: Study, judge: Str, call: Call) {
+  dee = signed("Dee")
+  match call {
+    :score(position, score) => study.score(judge, study.sheet(judge).codes[position], score, dee)
+    :lock => study.lock(judge, dee, allow_unscored: true)
+    :override_lock => study.override_lock(judge, "why", dee)
+    :open_groups => study.open_groups(judge, dee)
+    :open_identities => study.open_identities(judge, dee)
+  }
+}
+
+// The model has a judge take three steps: a lock or an override, the groups, and the identities.
+table steps_before(call: Call) -> Int {
+  :open_groups     => 1
+  :open_identities => 2
+  _                => 0
+}
+
+test "any calls in any order show just what a simple model does" (calls: List<(Bool, Call)>) {
+  var study = tea_study(), steps = Map<Text, Int>(), scores = Map<Text, Score>(), accepted = 0
+  for (is_ann, call) in calls {
+    judge = if is_ann { "Ann" } else { "Bo" }
+    if (steps.get(judge) else 0) == steps_before(call) {
+      make(edit study, judge, call)
+      accepted += 1
+      if call is :score(position, score) {
+        scores[study.sheet(judge).codes[position]] = score
+      } else {
+        steps.increment(judge)
+      }
+    } else {
+      expect make(edit study, judge, call) fails _
+    }
+
+    var expected = List<(Text, Score?, Bool)>()
+    for name in ["Ann", "Bo"] {
+      taken = steps.get(name) else 0
+      if taken < 2 { continue }
+      for code in study.sheet(name).codes { expected.push((code, scores.get(code), taken == 3)) }
+    }
+
+    expect study.key().rows.map(row => (row.code, row.score, row.sample is not none)) == expected
+    expect study.log().size == accepted
+  }
+}
