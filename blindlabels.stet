@@ -4,6 +4,7 @@
 pub module
 
 import ./src/alphabet
+import ./src/cups
 import ./src/event
 import ./src/key
 import ./src/logbook
@@ -19,6 +20,10 @@ pub type PlanError = plan.PlanError
 pub type Study = study.Study
 pub type Refusal = refusal.Refusal
 pub type Sheet = sheet.Sheet
+pub type FillingList = cups.FillingList
+pub type FillingRow = cups.FillingRow
+pub type LabelingList = cups.LabelingList
+pub type LabelingRow = cups.LabelingRow
 pub type Score = event.Score
 pub type Stamp = event.Stamp
 pub type Event = event.Event

@@ -7,6 +7,9 @@ pub type Score = Decimal(6) where -1_000_000_000_000 <= it <= 1_000_000_000_000
 pub data Stamp { by: Text, at: Moment }
 
 pub type Action =
+  | took_filling_list
+  | took_labeling_list
+  | overrode_split(reason: Text)
   | scored(judge: Text, code: Text, score: Score)
   | locked(judge: Text)
   | overrode_lock(judge: Text, reason: Text)

@@ -12,6 +12,7 @@ pub type Layout {
   owners: Map<Text, Size>,               // The judge who has each code.
   pub readonly orders: List<List<Int>>,  // For each judge, the sample under each of their codes.
   pub readonly groups: List<Int>,        // Each sample's anonymous group.
+  cups: List<Int>,                       // The cup for each of the codes, counting from 0.
 }
   claim @codes.size == @orders.size * @sheet_size and are_all_apart(@codes)
   claim every order in @orders {
@@ -36,10 +37,11 @@ pub fn Layout.draw(shape: Shape, random: [u8]) -> Layout {
     orders.push(draw_order(shape.sample_count, shape.repeats, edit order_dice))
   }
 
-  var group_dice = Dice(random, "groups")
+  var group_dice = Dice(random, "groups"), cup_dice = Dice(random, "cups")
   groups = group_dice.permutation(shape.sample_count)
+  cups = cup_dice.permutation(codes.size)
 
-  Layout { sample_count: shape.sample_count, sheet_size, codes, owners, orders, groups }
+  Layout { sample_count: shape.sample_count, sheet_size, codes, owners, orders, groups, cups }
 }
 
 pub fn Layout.codes_of(self, judge: Size) -> [Text] {
@@ -47,6 +49,10 @@ pub fn Layout.codes_of(self, judge: Size) -> [Text] {
   claim result.size == @sheet_size
 
   @codes[judge * @sheet_size..(judge + 1) * @sheet_size]
+}
+
+pub fn Layout.cup_number(self, judge: Size, position: Size) -> Int {
+  @cups[judge * @sheet_size + position] + 1
 }
 
 pub fn Layout.owner_of(self, code: Str) -> Size? { @owners.get(code) }

@@ -12,6 +12,11 @@ pub type Logbook {
   pub readonly events: List<Event> = [],
   stages: Map<Text, Stage> = Map(),
   scores: Map<(Text, Text), Score> = Map(),  // By judge and code.
+
+  // Who has taken each list, and who may have both, by `unicode.name_key`.
+  fillers: Set<Text> = Set(),
+  labelers: Set<Text> = Set(),
+  excused: Set<Text> = Set(),
 }
   claim every judge: Text {
     (@stage(judge) != :scoring) == @events.any(event => closes(event.action, judge))
@@ -25,6 +30,8 @@ pub type Logbook {
     (@stage(judge) == :identities_open)
       == @events.any(event => event.action == :opened_identities(judge))
   }
+
+  claim every person in @fillers { not @labelers.has(person) or @excused.has(person) }
 
   // Every opening comes after that judge's lock or override.
   claim every at, event in @events {
@@ -62,8 +69,21 @@ pub fn Logbook.add(edit self, event: Event) fails Refusal {
   claim if succeeds { @events == old @events + [event] } else { identical(self, old self) }
   claim @keeps_closed_scores(old self)
 
-  if is_blank(event.stamp.by) { fail :unsigned }
+  person = unicode.name_key(event.stamp.by)
+  if person.is_empty() { fail :unsigned }
   match event.action {
+    :took_filling_list => {
+      if @labelers.has(person) and not @excused.has(person) { fail :has_other_list(event.stamp.by) }
+      @fillers.add(person)
+    }
+    :took_labeling_list => {
+      if @fillers.has(person) and not @excused.has(person) { fail :has_other_list(event.stamp.by) }
+      @labelers.add(person)
+    }
+    :overrode_split(reason) => {
+      if is_blank(reason) { fail :no_reason }
+      @excused.add(person)
+    }
     :scored(judge, code, score) => {
       @check_scoring(judge)
       @scores[(judge, code)] = score

@@ -9,6 +9,8 @@ pub type Refusal =
   | still_scoring(judge: Text)
   | groups_come_first(judge: Text)
   | already_open(judge: Text)
+  | judge_cannot_prepare(Text)
+  | has_other_list(Text)
   | unsigned
   | no_reason
 
@@ -23,6 +25,8 @@ Refusal is Shown {
       :still_scoring(judge) => "{judge}'s key stays shut until a lock or an override"
       :groups_come_first(judge) => "{judge}'s groups have to be opened before their identities"
       :already_open(judge) => "that stage of {judge}'s key is already open"
+      :judge_cannot_prepare(name) => "{name} is a judge, and so can't prepare the cups"
+      :has_other_list(name) => "{name} has the other list, and needs an override to have both"
       :unsigned => "the stamp has to say who is acting"
       :no_reason => "an override needs a reason"
     }

@@ -1,5 +1,8 @@
 // A study holds the key. This is the only module that sees names and the layout together.
 
+import unicode
+
+import ./cups { FillingList, FillingRow, LabelingList, LabelingRow }
 import ./event { Event, Score, Stamp }
 import ./key { Key, KeyRow, group_name }
 import ./layout { Layout }
@@ -49,6 +52,49 @@ pub fn Study.stage(self, judge: Str) -> Stage fails Refusal {
 // Returns the codes on a judge's sheet that have no score.
 pub fn Study.unscored(self, judge: Str) -> List<Text> fails Refusal {
   @layout.codes_of(@seat_of(judge)).filter(code => @logbook.score(judge, code) is none)
+}
+
+// Says which sample goes in each numbered cup, and records who was told.
+pub fn Study.take_filling_list(edit self, stamp: Stamp) -> FillingList fails Refusal {
+  claim if succeeds { @log().last() == Event { stamp, action: :took_filling_list } }
+
+  @apply(Event { stamp, action: :took_filling_list })
+  var rows = List<FillingRow>()
+  for seat, order in @layout.orders {
+    for position, sample in order {
+      rows.push(FillingRow {
+        sample: @plan.samples[sample],
+        cup: @layout.cup_number(seat, position),
+      })
+    }
+  }
+
+  // In the order of serving, these rows would line up with the sheets.
+  rows.sort_by(row => (row.sample[..], row.cup))
+  FillingList { rows }
+}
+
+// Says which code replaces each cup's number, and records who was told.
+pub fn Study.take_labeling_list(edit self, stamp: Stamp) -> LabelingList fails Refusal {
+  claim if succeeds {
+    @log().last() == Event { stamp, action: :took_labeling_list }
+  }
+
+  @apply(Event { stamp, action: :took_labeling_list })
+  var rows = List<LabelingRow>()
+  for seat, judge in @plan.judges {
+    for position, code in @layout.codes_of(seat) {
+      rows.push(LabelingRow { cup: @layout.cup_number(seat, position), judge, code })
+    }
+  }
+
+  rows.sort_by_int(row => row.cup)
+  LabelingList { rows }
+}
+
+// Lets the person who signs take both lists, which together are the whole key.
+pub fn Study.override_split(edit self, reason: Str, stamp: Stamp) fails Refusal {
+  @apply(Event { stamp, action: :overrode_split(reason) })
 }
 
 // A second score for a code replaces the first, and both stay in the log.
@@ -116,12 +162,20 @@ fn Study.apply(edit self, event: Event) fails Refusal {
   claim if succeeds { @log() == (old self).log() + [event] } else { identical(self, old self) }
 
   match event.action {
+    :took_filling_list | :took_labeling_list | :overrode_split(_) => @check_preparer(event.stamp.by)
     :scored(judge, code, _) => @check_code(judge, code)
     :locked(judge) | :overrode_lock(judge, _) | :opened_groups(judge) | :opened_identities(judge) =>
       _ = @seat_of(judge)
   }
 
   @logbook.add(event)
+}
+
+fn Study.check_preparer(self, name: Str) fails Refusal {
+  person = unicode.name_key(name)
+  if @plan.judges.any(judge => unicode.name_key(judge) == person) {
+    fail :judge_cannot_prepare(name)
+  }
 }
 
 fn Study.check_code(self, judge: Str, code: Str) fails Refusal {
