@@ -4,6 +4,7 @@
 pub module
 
 import ./src/alphabet
+import ./src/consistency
 import ./src/cups
 import ./src/event
 import ./src/key
@@ -31,3 +32,5 @@ pub type Action = event.Action
 pub type Stage = logbook.Stage
 pub type Key = key.Key
 pub type KeyRow = key.KeyRow
+pub type Consistency = consistency.Consistency
+pub type Gap = consistency.Gap

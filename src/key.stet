@@ -1,5 +1,6 @@
 // As much of a study's key as has been opened. It can be handed on, since it holds nothing else.
 
+import ./consistency { Consistency, measure }
 import ./event { Score }
 
 // The rows are in the plan's order of judges, and then in the order of serving.
@@ -11,6 +12,17 @@ pub data KeyRow {
   score: Score?,
   group: Text,    // A sample's servings share a group, whichever judge had them.
   sample: Text?,  // This is none until the judge's identities are opened.
+}
+
+// Measures each judge who is in the key. It only needs their groups, so it can be done blind.
+pub fn Key.consistency(self) -> List<Consistency> {
+  var judges = Map<Text, Map<Text, List<Score>>>()
+  for row in @rows {
+    edit groups = judges.get_or_insert(row.judge, Map())
+    if row.score is some(score) { groups.get_or_insert(row.group, []).push(score) }
+  }
+
+  judges.map((judge, groups) => measure(judge, groups.values()))
 }
 
 // Names the groups A to Z, then AA, AB and so on.

@@ -1,6 +1,6 @@
-import blindlabels { Plan, Score, Study }
+import blindlabels { Consistency, Plan, Score, Study }
 
-import ./helpers { force_open, score_and_lock, signed, tea_plan, tea_study }
+import ./helpers { force_open, random, score_and_lock, signed, tea_plan, tea_study }
 
 test "a judge's key opens to groups and then to identities, once they've locked" {
   var study = tea_study()
@@ -44,6 +44,23 @@ test "neither the lowest code nor group A favors a sample" {
   for counts in [lowest, in_group_a] {
     expect counts.size == 3 and counts.all((_, count) => 900 <= count <= 1100)
   }
+}
+
+test "consistency is measured for the judges whose groups are open" {
+  var study = Study(Plan { samples: ["Assam"], judges: ["Ann", "Bo", "Cy"], repeats: 2 }, random)
+  codes = study.sheet("Ann").codes
+  study.score("Ann", codes[0], 6, signed("Ann"))
+  study.score("Ann", codes[2], 8.25, signed("Ann"))
+  score_and_lock(edit study, "Cy")
+  for judge in ["Ann", "Bo"] {
+    study.lock(judge, signed(judge), allow_unscored: true)
+    study.open_groups(judge, signed("Dee"))
+  }
+
+  expect study.key().consistency() == [
+    Consistency { judge: "Ann", pairs: 1, mean_gap: 2.25, widest_gap: 2.25 },
+    Consistency { judge: "Bo", pairs: 0, mean_gap: none, widest_gap: none },
+  ]
 }
 
 type Position = Int where 0 <= it < 5
