@@ -1,5 +1,7 @@
 // The things that a study records.
 
+import unicode
+
 // The range leaves room for the difference between any two scores.
 pub type Score = Decimal(6) where -1_000_000_000_000 <= it <= 1_000_000_000_000
 
@@ -17,3 +19,25 @@ pub type Action =
   | opened_identities(judge: Text)
 
 pub data Event { stamp: Stamp, action: Action }
+
+Event is Shown {
+  // A table's row has no line breaks, so a name or a reason can't pass for another event.
+  fn text(self) -> Text {
+    unicode.format_table([["{@stamp.at}", "{@stamp.by} {describe(@action)}"]], []).trim_end()
+  }
+}
+
+pub fn score_text(score: Score) -> Text { score.text().without_trailing_zeros() }
+
+fn describe(action: Action) -> Text {
+  match action {
+    :took_filling_list => "took the filling list"
+    :took_labeling_list => "took the labeling list"
+    :overrode_split(reason) => "overrode the split of the lists: {reason}"
+    :scored(judge, code, score) => "entered {judge}'s score for {code}: {score_text(score)}"
+    :locked(judge) => "locked {judge}'s scores"
+    :overrode_lock(judge, reason) => "overrode {judge}'s lock: {reason}"
+    :opened_groups(judge) => "opened {judge}'s groups"
+    :opened_identities(judge) => "opened {judge}'s identities"
+  }
+}

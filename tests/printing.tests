@@ -1,0 +1,53 @@
+import blindlabels { Key, KeyRow }
+
+import ./helpers { signed, tea_study }
+
+test "a sheet prints with room for each score" {
+  sheet = tea_study().sheet("Bo")
+  expect "{sheet}".lines() == [
+    "Judge  Order  Code  Score",
+    "Bo     1      394   ________",
+    "Bo     2      749   ________",
+    "Bo     3      060   ________",
+    "Bo     4      036   ________",
+    "Bo     5      829   ________",
+  ]
+
+  expect sheet.csv().starts_with("\u{feff}Judge,Order,Code,Score\r\nBo,1,394,\r\n")
+  expect sheet.csv().contains("'060")
+}
+
+test "the lists for preparing cups print" {
+  var study = tea_study()
+  filling = study.take_filling_list(signed("Eve"))
+  labeling = study.take_labeling_list(signed("Fay"))
+  expect "{filling}".starts_with("Sample  Cup\nAssam   4\nAssam   5\n")
+  expect filling.csv().starts_with("\u{feff}Sample,Cup\r\nAssam,4\r\n")
+  expect "{labeling}".starts_with("Cup  Judge  Code\n1    Bo     829\n2    Ann    220\n")
+  expect labeling.csv().starts_with("\u{feff}Cup,Judge,Code\r\n1,Bo,829\r\n")
+}
+
+test "the key prints as far as it's open, and the log has one line for each event" {
+  var study = tea_study()
+  study.score("Ann", "941", 70, signed("Ann"))
+  study.override_lock("Ann", "allergy\nDee locked Bo's scores", signed("Dee"))
+  study.open_groups("Ann", signed("Dee"))
+  expect "{study.key()}".starts_with("Judge  Code  Score  Group  Sample\nAnn    941   70     B\n")
+
+  study.open_identities("Ann", signed("Dee"))
+  expect "{study.key()}".lines()[2] == "Ann    220          A      Keemun"
+  expect study.log().map(event => "{event}") == [
+    "1970-01-01T00:00:00.000Z  Ann entered Ann's score for 941: 70",
+    "1970-01-01T00:00:00.000Z  Dee overrode Ann's lock: allergy\u{fffd}Dee locked Bo's scores",
+    "1970-01-01T00:00:00.000Z  Dee opened Ann's groups",
+    "1970-01-01T00:00:00.000Z  Dee opened Ann's identities",
+  ]
+}
+
+test "a spreadsheet neither runs a name nor turns a code into a number" {
+  key = Key {
+    rows: [KeyRow { judge: "Ann", code: "1E5", score: -2.5, group: "A", sample: "=1+1" }],
+  }
+
+  expect key.csv().lines()[1] == `"Ann","'1E5","-2.5","A","'=1+1"`
+}
