@@ -4,6 +4,7 @@
 pub module
 
 import ./src/alphabet
+import ./src/archive
 import ./src/consistency
 import ./src/cups
 import ./src/event
@@ -20,6 +21,7 @@ pub type Plan = plan.Plan
 pub type PlanError = plan.PlanError
 pub type Study = study.Study
 pub type Refusal = refusal.Refusal
+pub type LoadError = archive.LoadError
 pub type Sheet = sheet.Sheet
 pub type FillingList = cups.FillingList
 pub type FillingRow = cups.FillingRow

@@ -1,5 +1,6 @@
 // The things that a study records.
 
+import json { Json }
 import unicode
 
 // The range leaves room for the difference between any two scores.
@@ -19,6 +20,7 @@ pub type Action =
   | opened_identities(judge: Text)
 
 pub data Event { stamp: Stamp, action: Action }
+pub Event is Json
 
 Event is Shown {
   // A table's row has no line breaks, so a name or a reason can't pass for another event.

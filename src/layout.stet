@@ -1,5 +1,7 @@
 // Everything about a study that's left to chance. Samples and judges are only numbers here.
 
+import json
+
 import ./codes { are_all_apart, are_apart, draw_codes }
 import ./dice { Dice }
 import ./order { draw_order, serves_all }
@@ -56,6 +58,11 @@ pub fn Layout.cup_number(self, judge: Size, position: Size) -> Int {
 }
 
 pub fn Layout.owner_of(self, code: Str) -> Size? { @owners.get(code) }
+
+// Two layouts are the same if these are. Saved studies hold their hash, so they mustn't change.
+pub fn Layout.bytes(self) -> List<u8> {
+  concat([json.encode(@codes), json.encode(@orders), json.encode(@groups), json.encode(@cups)])
+}
 
 pub proof fn servings_are_apart(layout: Layout, a: Size, i: Size, b: Size, j: Size) {
   require a < layout.orders.size and b < layout.orders.size

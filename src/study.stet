@@ -1,7 +1,11 @@
 // A study holds the key. This is the only module that sees names and the layout together.
 
+part saving
+
 import unicode
 
+import ./alphabet { Alphabet }
+import ./archive { Archive, LoadError, digest }
 import ./cups { FillingList, FillingRow, LabelingList, LabelingRow }
 import ./event { Event, Score, Stamp }
 import ./key { Key, KeyRow, group_name }
@@ -11,7 +15,7 @@ import ./plan { Plan, PlanError, min_random_bytes, shape_of }
 import ./refusal { Refusal }
 import ./sheet { Sheet }
 
-pub type Study { pub readonly plan: Plan, layout: Layout, logbook: Logbook }
+pub type Study { pub readonly plan: Plan, random: List<u8>, layout: Layout, logbook: Logbook }
   claim @layout.sample_count == @plan.samples.size and @layout.orders.size == @plan.judges.size
   claim @layout.sheet_size == @plan.samples.size + @plan.repeats
 
@@ -31,7 +35,7 @@ pub fn Study.new(take plan: Plan, random: [u8]) -> Study fails PlanError {
 
   if random.size < min_random_bytes { fail :too_few_random_bytes }
   layout = Layout.draw(shape_of(plan), random)
-  Study { plan, layout, logbook: Logbook() }
+  Study { plan, random: copy random, layout, logbook: Logbook() }
 }
 
 pub fn Study.sheet(self, judge: Str) -> Sheet fails Refusal {

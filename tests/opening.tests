@@ -110,4 +110,7 @@ test "any calls in any order show just what a simple model does" (calls: List<(B
     expect study.key().rows.map(row => (row.code, row.score, row.sample is not none)) == expected
     expect study.log().size == accepted
   }
+
+  loaded = Study.load(study.save())
+  expect loaded.key() == study.key() and loaded.log() == study.log()
 }

@@ -1,0 +1,50 @@
+// The format of a saved study. It holds what the study was drawn from and what was done since, so
+// loading it can go through the same checks as the calls did.
+
+import codec
+import json { Json }
+import sha256
+
+import ./event { Event }
+
+pub data Archive {
+  samples: List<Text>,
+  judges: List<Text>,
+  repeats: Size,
+  alphabet: Text,
+  code_length: Size?,
+  random: List<u8>,
+  layout_digest: Text,
+  log: List<Event>,
+}
+
+Archive is Json { is_saved = true }
+
+// The checksum catches damage. It's no signature, and anyone can work out a new one.
+data Envelope { checksum: Text, study: json.RawJson }
+Envelope is Json { is_saved = true }
+
+pub type LoadError = damaged | drawn_differently | impossible(why: Text)
+
+LoadError is Shown {
+  fn text(self) -> Text {
+    match self {
+      :damaged => "this isn't a saved study, or it has been changed"
+      :drawn_differently => "the saved study had another key than its plan and random bytes give"
+      :impossible(why) => "the saved study breaks a rule: {why}"
+    }
+  }
+}
+
+pub fn Archive.encode(self) -> Text {
+  study = json.encode_raw(self)
+  json.encode(Envelope { checksum: digest(study.text()), study })
+}
+
+pub fn Archive.decode(saved: [u8]) -> Archive fails LoadError {
+  envelope = json.decode<Envelope>(saved) catch _ { fail :damaged }
+  if digest(envelope.study.text()) != envelope.checksum { fail :damaged }
+  envelope.study.decode<Archive>() catch _ { fail :damaged }
+}
+
+pub fn digest(bytes: [u8]) -> Text { codec.hex(sha256.sha256(bytes)) }

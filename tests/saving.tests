@@ -1,0 +1,69 @@
+import blindlabels { Alphabet, KeyRow, Plan, Score, Stamp, Study }
+
+import ../src/archive { Archive }
+import ./helpers { force_open, random, signed, tea_plan, tea_study }
+
+const first_release: [u8] = embed "first_release.json"
+
+test "a study that the first release saved still loads" {
+  study = Study.load(first_release)
+  expect study.key().rows[0]
+    == KeyRow { judge: "Ann", code: "941", score: 7.5, group: "B", sample: "Assam" }
+  expect study.log().size == 8 and study.stage("Bo") == :closed
+}
+
+test "any name, time and score is kept" (name: Text, at: Moment, score: Score, extra: [u8]) {
+  plan = Plan {
+    samples: ["x{name}", "y"],
+    judges: ["z{name}"],
+    repeats: 1,
+    alphabet: Alphabet("0Oж\"\\", allow_look_alikes: true),
+    code_length: 5,
+  }
+
+  judge = plan.judges[0]
+  var study = Study(plan, concat([random, extra]))
+  study.score(judge, study.sheet(judge).codes[0], score, Stamp { by: judge, at })
+  var loaded = Study.load(study.save())
+  force_open(edit study, judge)
+  force_open(edit loaded, judge)
+  expect loaded.key() == study.key() and loaded.log() == study.log()
+}
+
+test "a loaded study remembers who has which list" {
+  var study = tea_study()
+  _ = study.take_filling_list(signed("Eve"))
+  study = Study.load(study.save())
+  expect study.take_labeling_list(signed("Eve")) fails :has_other_list("Eve")
+}
+
+test "a change to any byte is noticed, and so is a cut" {
+  saved = first_release.trim()
+  for at in 0..saved.size {
+    var changed = copy saved
+    changed[at] ^= 1
+    expect Study.load(changed) fails :damaged
+    expect Study.load(saved[..at]) fails :damaged
+  }
+}
+
+test "a log that opens the key with no lock is refused, even with a good checksum" {
+  var archive = Archive.decode(first_release)
+  archive.log.retain(event => event.action is not :locked(_))
+  expect Study.load(archive.encode()) fails :impossible(
+    "Ann's key stays shut until a lock or an override"
+  )
+}
+
+test "a study that would get another key is refused" {
+  var archive = Archive.decode(first_release)
+  archive.random[0] ^= 1
+  expect Study.load(archive.encode()) fails :drawn_differently
+}
+
+test "a stamp from a badly wrong clock doesn't make the study unreadable" {
+  var study = tea_study()
+  at = Moment.epoch() + 24h * 365 * each(-1_000_000, -17_000, 17_000, 1_000_000) + 1us
+  study.override_lock("Ann", "absent", Stamp { by: "Dee", at })
+  expect Study.load(study.save()).log() == study.log()
+}
