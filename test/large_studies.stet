@@ -1,0 +1,42 @@
+// Runs studies of about 100,000 servings from the draw to a reload, each large in another way.
+
+import blindlabels { Plan, Stamp, Study }
+
+fn main() {
+  run(samples: 400, judges: 200, repeats: 100)
+  run(samples: 8, judges: 10_000, repeats: 2)
+  run(samples: 3, judges: 1, repeats: 100_000)
+  run(samples: 90_909, judges: 1, repeats: 0)  // This uses every code of six digits.
+}
+
+fn run(samples: Size, judges: Size, repeats: Size) {
+  start = Clock.monotonic()
+  stamp = Stamp { by: "Dee", at: Clock.now() }
+  plan = Plan {
+    samples: List.filled_by(samples, n => "Sample {n}"),
+    judges: List.filled_by(judges, n => "Judge {n}"),
+    repeats,
+  }
+
+  var study = Study(plan, Random.bytes(32))
+  study.override_split("working alone", stamp)
+  filling = study.take_filling_list(stamp).csv()
+  labeling = study.take_labeling_list(stamp).csv()
+  for judge in plan.judges {
+    for code in study.sheet(judge).codes { study.score(judge, code, 5, stamp) }
+    study.lock(judge, stamp)
+    study.open_groups(judge, stamp)
+    study.open_identities(judge, stamp)
+  }
+
+  key = study.key()
+  for printed in [filling, labeling, key.csv(), "{key}"] {
+    if printed.lines().size != 1 + judges * (samples + repeats) { panic("a serving is missing") }
+  }
+
+  if key.consistency().size != judges { panic("a judge wasn't measured") }
+  if Study.load(study.save()).key() != key { panic("the key changed when it was saved") }
+  Console.print(
+    "{samples} samples, {judges} judges, {repeats} repeats: {Clock.monotonic() - start}"
+  )
+}
