@@ -31,7 +31,18 @@ pub type Logbook {
       == @events.any(event => event.action == :opened_identities(judge))
   }
 
+  // Whoever took both lists has an override of their own on record.
+  claim every event in @events {
+    (event.action != :took_filling_list or @fillers.has(unicode.name_key(event.stamp.by)))
+      and (event.action != :took_labeling_list or @labelers.has(unicode.name_key(event.stamp.by)))
+  }
+
   claim every person in @fillers { not @labelers.has(person) or @excused.has(person) }
+  claim every person in @excused {
+    any event in @events {
+      event.action is :overrode_split(_) and unicode.name_key(event.stamp.by) == person
+    }
+  }
 
   // Every opening comes after that judge's lock or override.
   claim every at, event in @events {

@@ -28,6 +28,8 @@ pub type Study { pub readonly plan: Plan, random: List<u8>, layout: Layout, logb
       and @logbook.keeps_closed_scores(old @logbook)
   }
 
+  claim every pub method { succeeds or identical(self, old self) }
+
 // Draws a study. The same plan and bytes always give the same one, so `random` has to be secret,
 // and new for each study.
 pub fn Study.new(take plan: Plan, random: [u8]) -> Study fails PlanError {
@@ -134,6 +136,7 @@ pub fn Study.open_identities(edit self, judge: Str, stamp: Stamp) fails Refusal 
 // Returns as much of the key as has been opened.
 pub fn Study.key(self) -> Key {
   claim every row in result.rows { is_cleared(row, @log()) }
+  claim every row in result.rows { row.score == @logbook.score(row.judge, row.code) }
 
   var rows = List<KeyRow>()
   for seat, judge in @plan.judges {
