@@ -1,7 +1,7 @@
 # Notes
 
 ## Open questions
-- **Who puts the codes on the cups?** Someone has to before any score exists, but SPEC.md reveals identities only after a lock or an override. So the job is split between two lists: one gives each sample a lot number, and the other gives each lot its codes. Together they are the whole key, so one person gets both only after a recorded override, and a judge gets neither.
+- **Who puts the codes on the cups?** Someone has to before any score exists, but SPEC.md reveals identities only after a lock or an override. So the job is split between two lists: one says which sample goes in each numbered cup, and the other which code replaces each number. Together they are the whole key, so one person gets both only after a recorded override, and a judge gets neither.
 - **Do anonymous groups wait for the lock too?** SPEC.md only says that identities do. Groups show which servings are repeats, so here they wait as well.
 - **Are groups the same for all judges?** Here they are, so that an analyst can compare judges while still blind. The price is that one judge's identities name the groups of every judge whose groups are open. Those judges have all finished scoring.
 - **May a judge go on scoring after an override?** Here they may not, since those scores wouldn't be blind.
@@ -10,7 +10,21 @@
 1. One misread character, or two neighbors swapped, never turns a code into another code of the study, on the same sheet or on another judge's.
 2. A code says nothing about which sample it's on.
 3. Every judge gets every sample, and the repeats look like any other serving.
-4. Nobody sees a judge's groups or identities until that judge's scores are locked or an override is on record.
+4. Nobody is told which group or sample is under a judge's code until that judge's scores are locked or an override is on record.
 5. No score changes once the judge could have seen the key.
 6. Every score, lock, override and opening is on record, in order, and nothing leaves the record.
 7. A saved study comes back with the same key, scores and record, or not at all.
+
+## Other rules
+- Which samples are repeated is drawn for each judge. None is repeated again until all have been repeated as often.
+- With three or more samples, none is served twice in a row. With two the order is free, since taking turns would give the repeats away.
+- A code's last character is a check character, so three digits hold 91 codes and four hold 909. A `code_length` that's too short is refused, with the shortest that would do.
+- Codes are random, so an alphabet with vowels may spell words.
+- An alphabet can't have spaces, invisible characters, combining marks, or one letter in both cases.
+- A typed code may be in either case and have spaces around it. A misread one is refused, and never corrected by a guess.
+- Names can't be blank. Two that differ only in case, outer spaces or how an accent was typed are the same name, in a plan and when a list is taken. A `judge` argument has to be spelled as in the plan.
+- A score has up to six decimal places, and is within a trillion of zero. The scale is the coordinator's business. A mean gap is rounded to six places, with halves going up.
+- Anyone who signs may enter a score, lock, override a lock or open the key. Each lock and opening happens once, and a second try is refused.
+- The log is in the order of the calls, even if the stamps' times aren't. It shows scores and codes, but no groups or samples.
+- In CSV, a ' goes before a cell that a spreadsheet would change or run, such as the code 036.
+- A saved study is refused if its content was changed at all, even by reformatting. Loading draws it again, so the draw has to stay the same in later releases.
