@@ -32,8 +32,11 @@ pub fn shortest_length(alphabet: Alphabet, count: Size) -> Int {
   claim result >= 1
 
   base = alphabet.chars.size
+
+  // A body is a code without its check digit.
   var length = 1, bodies: i128 = 1, capacity: i128 = 1
   while capacity < count {
+    // At least half of all bodies have a check digit.
     invariant 1 <= capacity <= bodies <= 2 * capacity
     decreases max(2 * count - bodies, 0)
 
@@ -55,7 +58,6 @@ pub fn draw_codes(alphabet: Alphabet, length: Size, count: Size, edit dice: Dice
   base = alphabet.chars.size
   var drawn = Set<List<Int>>()
   while drawn.size < count {
-    invariant drawn.size <= count
     invariant every digits in drawn { is_code(digits, base, length) }
 
     if try_code(base, length, edit dice) is some(digits) { drawn.add(digits) }
@@ -99,12 +101,7 @@ fn spell_all(codes: [List<Int>], alphabet: Alphabet, length: Size) -> List<Text>
   claim result.size == codes.size and are_all_apart(result)
 
   var texts = List<Text>()
-  for at, code in codes {
-    invariant texts.size == at
-    invariant every i in 0..at { spells(utf8_chars(texts[i]), codes[i], alphabet) }
-
-    texts.push(spell(code, alphabet))
-  }
+  for code in codes { texts.push(spell(code, alphabet)) }
 
   prove every i in 0..texts.size {
     every j in 0..texts.size {

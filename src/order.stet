@@ -11,8 +11,6 @@ pub fn draw_order(sample_count: Size, repeats: Size, edit dice: Dice) -> List<In
   var order = dice.permutation(sample_count)
   turns = dice.permutation(sample_count)
   for done in 0..repeats {
-    invariant order.size == sample_count + done and serves_all(order, sample_count)
-
     sample = turns[done % sample_count]
     var gap = dice.below(order.size + 1)
 

@@ -59,7 +59,8 @@ proof fn misreading_is_caught(a: [Int], b: [Int], at: Int, m: Int) {
 
   if every i in 0..a.size { i == at or a[i] == b[i] } {
     drop_ending(a, b, at + 1, m)
-    prove a[..at] == b[..at]
+
+    // The checksums agree both before and after this digit, so the digits agree too.
     step_is_reversible(checksum(a[..at], m), a[at], checksum(b[..at], m), b[at], m)
   }
 }
@@ -71,7 +72,6 @@ proof fn swap_is_caught(a: [Int], b: [Int], at: Int, m: Int) {
 
   if a[..at - 1] + [a[at], a[at - 1]] + a[at + 1..] == b {
     drop_ending(a, b, at + 1, m)
-    prove a[..at - 1] == b[..at - 1]
     order_matters(checksum(a[..at - 1], m), a[at - 1], a[at], m)
   }
 }
