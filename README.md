@@ -29,7 +29,7 @@ fn main() {
 }
 ```
 
-`stet run demo/main.stet` builds and runs a whole tasting.
+demo/main.stet is a whole tasting, with each judge's consistency and the log.
 
 | Call | What it does |
 |-|-|
