@@ -51,6 +51,13 @@ pub type Logbook {
     }
   }
 
+  // A judge's identities are opened only after their groups.
+  claim every at, event in @events {
+    if event.action is :opened_identities(judge) {
+      any earlier in 0..at { @events[earlier].action == :opened_groups(judge) }
+    }
+  }
+
   // No score comes from a judge who could have seen their key.
   claim every at, event in @events {
     if event.action is :scored(judge, _, _) {

@@ -19,6 +19,13 @@ pub type Study { pub readonly plan: Plan, random: List<u8>, layout: Layout, logb
   claim @layout.sample_count == @plan.samples.size and @layout.orders.size == @plan.judges.size
   claim @layout.sheet_size == @plan.samples.size + @plan.repeats
 
+  // No list was ever given to a judge, even after an override.
+  claim every event in @logbook.events {
+    if event.action is :took_filling_list | :took_labeling_list {
+      not is_among(event.stamp.by, @plan.judges)
+    }
+  }
+
   // The key never changes, the log only grows, and a lock or an override is final.
   claim every pub method {
     identical(@plan, old @plan)
@@ -157,6 +164,11 @@ pub fn Study.key(self) -> Key {
   Key { rows }
 }
 
+// One of the names is this one, but for its case, its outer spaces or how an accent was typed.
+spec fn is_among(name: Str, names: [Text]) -> Bool {
+  any other in names { unicode.name_key(other) == unicode.name_key(name) }
+}
+
 // The log has the judge's lock or override, and an opening for all that the row shows.
 spec fn is_cleared(row: KeyRow, log: [Event]) -> Bool {
   log.any(event => closes(event.action, row.judge))
@@ -179,6 +191,8 @@ fn Study.apply(edit self, event: Event) fails Refusal {
 }
 
 fn Study.check_preparer(self, name: Str) fails Refusal {
+  claim fails == is_among(name, @plan.judges)
+
   person = unicode.name_key(name)
   if @plan.judges.any(judge => unicode.name_key(judge) == person) {
     fail :judge_cannot_prepare(name)

@@ -1,4 +1,4 @@
-import blindlabels { Alphabet, KeyRow, Plan, Score, Stamp, Study }
+import blindlabels { Action, Alphabet, Event, KeyRow, Plan, Score, Stamp, Study }
 
 import ../src/archive { Archive }
 import ./helpers { force_open, random, signed, tea_plan, tea_study }
@@ -52,6 +52,21 @@ test "a log that opens the key with no lock is refused, even with a good checksu
   archive.log.retain(event => event.action is not :locked(_))
   expect Study.load(archive.encode()) fails :impossible(
     "Ann's key stays shut until a lock or an override"
+  )
+}
+
+test "a log that gives a judge a list, or skips the groups, is refused too" {
+  var archive = Archive.decode(first_release)
+  archive.log.retain(event => event.action is not :opened_groups(_))
+  expect Study.load(archive.encode()) fails :impossible(
+    "Ann's groups have to be opened before their identities"
+  )
+
+  archive.log = [
+    Event { stamp: signed("BO"), action: each(Action.took_filling_list, :took_labeling_list) },
+  ]
+  expect Study.load(archive.encode()) fails :impossible(
+    "BO is a judge, and so can't prepare the cups"
   )
 }
 
