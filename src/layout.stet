@@ -21,7 +21,11 @@ pub type Layout {
     order.size == @sheet_size and serves_all(order, @sample_count)
   }
 
+  claim @sheet_size >= 1 and every at, code in @codes { @owners.get(code) == at / @sheet_size }
+  claim every code, _ in @owners { @codes.has(code) }
+
 pub fn Layout.draw(shape: Shape, random: [u8]) -> Layout {
+  require shape.sample_count >= 1
   claim result.sample_count == shape.sample_count and result.orders.size == shape.judge_count
   claim result.sheet_size == shape.sample_count + shape.repeats
 
@@ -57,7 +61,12 @@ pub fn Layout.cup_number(self, judge: Size, position: Size) -> Int {
   @cups[judge * @sheet_size + position] + 1
 }
 
-pub fn Layout.owner_of(self, code: Str) -> Size? { @owners.get(code) }
+pub fn Layout.owner_of(self, code: Str) -> Size? {
+  claim if result is some(judge) { judge < @orders.size }
+  claim every judge in 0..@orders.size { (result == judge) == @codes_of(judge).has(code) }
+
+  @owners.get(code)
+}
 
 // Two layouts are the same if these are. Saved studies hold their hash, so they mustn't change.
 pub fn Layout.bytes(self) -> List<u8> {

@@ -18,6 +18,7 @@ pub type Logbook {
   labelers: Set<Text> = Set(),
   excused: Set<Text> = Set(),
 }
+  // The other fields only repeat what the events say.
   claim every judge: Text {
     (@stage(judge) != :scoring) == @events.any(event => closes(event.action, judge))
   }
@@ -31,16 +32,22 @@ pub type Logbook {
       == @events.any(event => event.action == :opened_identities(judge))
   }
 
-  // Whoever took both lists has an override of their own on record.
-  claim every event in @events {
-    (event.action != :took_filling_list or @fillers.has(unicode.name_key(event.stamp.by)))
-      and (event.action != :took_labeling_list or @labelers.has(unicode.name_key(event.stamp.by)))
+  claim every judge: Text {
+    every code: Text { @score(judge, code) == last_score(@events, judge, code) }
   }
 
-  claim every person in @fillers { not @labelers.has(person) or @excused.has(person) }
-  claim every person in @excused {
-    any event in @events {
-      event.action is :overrode_split(_) and unicode.name_key(event.stamp.by) == person
+  claim every person: Text {
+    @fillers.has(person) == did(@events, person, :took_filling_list)
+  }
+  claim every person: Text {
+    @labelers.has(person) == did(@events, person, :took_labeling_list)
+  }
+  claim every person: Text { @excused.has(person) == overrode_split(@events, person) }
+
+  // Whoever took both lists has an override of their own on record.
+  claim every person: Text {
+    if did(@events, person, :took_filling_list) and did(@events, person, :took_labeling_list) {
+      overrode_split(@events, person)
     }
   }
 
@@ -73,6 +80,28 @@ spec fn opens(action: Action, judge: Str) -> Bool {
   action is :opened_groups(name) | :opened_identities(name) and name == judge
 }
 
+// Here and below, `person` is the `unicode.name_key` of a stamp's name.
+pub spec fn did(log: [Event], person: Str, action: Action) -> Bool {
+  any event in log {
+    event.action == action and unicode.name_key(event.stamp.by) == person
+  }
+}
+
+pub spec fn overrode_split(log: [Event], person: Str) -> Bool {
+  any event in log {
+    event.action is :overrode_split(_) and unicode.name_key(event.stamp.by) == person
+  }
+}
+
+pub spec fn last_score(log: [Event], judge: Str, code: Str) -> Score? {
+  last = try log.last()
+  if last.action is :scored(name, scored, score) and name == judge and scored == code {
+    return score
+  }
+
+  last_score(log[..log.size - 1], judge, code)
+}
+
 pub fn Logbook.new() -> Logbook { Logbook {} }
 
 pub fn Logbook.stage(self, judge: Str) -> Stage { @stages.get(judge) else :scoring }
@@ -86,6 +115,7 @@ pub fn Logbook.score(self, judge: Str, code: Str) -> Score? { @scores.get((judge
 pub fn Logbook.add(edit self, event: Event) fails Refusal {
   claim if succeeds { @events == old @events + [event] } else { identical(self, old self) }
   claim @keeps_closed_scores(old self)
+  claim succeeds == (old self).allows(event)
 
   person = unicode.name_key(event.stamp.by)
   if person.is_empty() { fail :unsigned }
@@ -129,6 +159,19 @@ pub fn Logbook.add(edit self, event: Event) fails Refusal {
   }
 
   @events.push(event)
+}
+
+pub spec fn Logbook.allows(self, event: Event) -> Bool {
+  person = unicode.name_key(event.stamp.by)
+  not person.is_empty() and match event.action {
+    :took_filling_list => not @labelers.has(person) or @excused.has(person)
+    :took_labeling_list => not @fillers.has(person) or @excused.has(person)
+    :overrode_split(reason) => not is_blank(reason)
+    :scored(judge, _, _) | :locked(judge) => @stage(judge) == :scoring
+    :overrode_lock(judge, reason) => @stage(judge) == :scoring and not is_blank(reason)
+    :opened_groups(judge) => @stage(judge) == :closed
+    :opened_identities(judge) => @stage(judge) == :groups_open
+  }
 }
 
 pub spec fn Logbook.keeps_closed_scores(self, earlier: Logbook) -> Bool {

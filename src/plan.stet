@@ -53,6 +53,8 @@ PlanError is Shown {
 
 // Checks the plan, and leaves its names behind.
 pub fn shape_of(plan: Plan) -> Shape fails PlanError {
+  claim succeeds == can_be_run(plan)
+
   if plan.samples.is_empty() { fail :no_samples }
   if plan.judges.is_empty() { fail :no_judges }
   check_names(plan.samples)
@@ -73,8 +75,26 @@ pub fn shape_of(plan: Plan) -> Shape fails PlanError {
   }
 }
 
+pub spec fn can_be_run(plan: Plan) -> Bool {
+  servings = (plan.samples.size + plan.repeats) * plan.judges.size
+  not plan.samples.is_empty()
+    and not plan.judges.is_empty()
+    and are_good_names(plan.samples)
+    and are_good_names(plan.judges)
+    and servings <= 1 << 56
+    and if plan.code_length is some(length) { length >= shortest_length(plan.alphabet, servings) }
+}
+
+pub spec fn are_good_names(names: [Text]) -> Bool {
+  (every name in names { not unicode.name_key(name).is_empty() }) and every i in 0..names.size {
+    every j in 0..i { unicode.name_key(names[i]) != unicode.name_key(names[j]) }
+  }
+}
+
 // Nobody who read the key could tell "Ann" from "ann ", so those count as one name.
 fn check_names(names: [Text]) fails PlanError {
+  claim succeeds == are_good_names(names)
+
   var seen = Set<Text>()
   for name in names {
     key = unicode.name_key(name)

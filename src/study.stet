@@ -1,23 +1,24 @@
 // A study holds the key. This is the only module that sees names and the layout together.
 
-part saving
+part saving, terms
 
 import unicode
 
 import ./alphabet { Alphabet }
 import ./archive { Archive, LoadError, digest }
 import ./cups { FillingList, FillingRow, LabelingList, LabelingRow }
-import ./event { Event, Score, Stamp }
+import ./event { Action, Event, Score, Stamp }
 import ./key { Key, KeyRow, group_name }
 import ./layout { Layout }
-import ./logbook { Logbook, Stage, closes }
-import ./plan { Plan, PlanError, min_random_bytes, shape_of }
+import ./logbook { Logbook, Stage, closes, did, last_score, overrode_split }
+import ./plan { Plan, PlanError, are_good_names, can_be_run, min_random_bytes, shape_of }
 import ./refusal { Refusal }
 import ./sheet { Sheet }
 
 pub type Study { pub readonly plan: Plan, random: List<u8>, layout: Layout, logbook: Logbook }
   claim @layout.sample_count == @plan.samples.size and @layout.orders.size == @plan.judges.size
   claim @layout.sheet_size == @plan.samples.size + @plan.repeats
+  claim are_good_names(@plan.samples) and are_good_names(@plan.judges)
 
   // No list was ever given to a judge, even after an override.
   claim every event in @logbook.events {
@@ -40,7 +41,8 @@ pub type Study { pub readonly plan: Plan, random: List<u8>, layout: Layout, logb
 // Draws a study. The same plan and bytes always give the same one, so `random` has to be secret,
 // and new for each study.
 pub fn Study.new(take plan: Plan, random: [u8]) -> Study fails PlanError {
-  claim if succeeds { identical(result.plan, old plan) }
+  claim succeeds == (random.size >= 16 and can_be_run(old plan))
+  claim if succeeds { identical(result.plan, old plan) and result.log().is_empty() }
 
   if random.size < min_random_bytes { fail :too_few_random_bytes }
   layout = Layout.draw(shape_of(plan), random)
@@ -58,18 +60,27 @@ pub fn Study.sheet(self, judge: Str) -> Sheet fails Refusal {
 pub fn Study.log(self) -> [Event] { @logbook.events }
 
 pub fn Study.stage(self, judge: Str) -> Stage fails Refusal {
+  claim succeeds == @plan.judges.has(judge)
+  claim if succeeds { @is_at(judge, result) }
+
   _ = @seat_of(judge)
   @logbook.stage(judge)
 }
 
 // Returns the codes on a judge's sheet that have no score.
 pub fn Study.unscored(self, judge: Str) -> List<Text> fails Refusal {
+  claim succeeds == @plan.judges.has(judge)
+  claim if succeeds {
+    result == @sheet(judge).codes.filter(code => last_score(@log(), judge, code) is none)
+  }
+
   @layout.codes_of(@seat_of(judge)).filter(code => @logbook.score(judge, code) is none)
 }
 
 // Says which sample goes in each numbered cup, and records who was told.
 pub fn Study.take_filling_list(edit self, stamp: Stamp) -> FillingList fails Refusal {
-  claim if succeeds { @log().last() == Event { stamp, action: :took_filling_list } }
+  claim succeeds == (old self).may_take_list(stamp, other: :took_labeling_list)
+  claim if succeeds { @logged(old self, stamp, :took_filling_list) }
 
   @apply(Event { stamp, action: :took_filling_list })
   var rows = List<FillingRow>()
@@ -89,9 +100,8 @@ pub fn Study.take_filling_list(edit self, stamp: Stamp) -> FillingList fails Ref
 
 // Says which code replaces each cup's number, and records who was told.
 pub fn Study.take_labeling_list(edit self, stamp: Stamp) -> LabelingList fails Refusal {
-  claim if succeeds {
-    @log().last() == Event { stamp, action: :took_labeling_list }
-  }
+  claim succeeds == (old self).may_take_list(stamp, other: :took_filling_list)
+  claim if succeeds { @logged(old self, stamp, :took_labeling_list) }
 
   @apply(Event { stamp, action: :took_labeling_list })
   var rows = List<LabelingRow>()
@@ -107,16 +117,38 @@ pub fn Study.take_labeling_list(edit self, stamp: Stamp) -> LabelingList fails R
 
 // Lets the person who signs take both lists, which together are the whole key.
 pub fn Study.override_split(edit self, reason: Str, stamp: Stamp) fails Refusal {
+  claim succeeds == (@is_helper(stamp) and is_given(reason))
+  claim if succeeds { @logged(old self, stamp, :overrode_split(reason)) }
+
   @apply(Event { stamp, action: :overrode_split(reason) })
 }
 
 // A second score for a code replaces the first, and both stay in the log.
 pub fn Study.score(edit self, judge: Str, code: Str, score: Score, stamp: Stamp) fails Refusal {
+  spec printed = (old @plan).alphabet.normalize(code)
+
+  claim succeeds
+    == (is_signed(stamp) and (old self).is_at(judge, :scoring) and @sheet(judge).codes.has(printed))
+  claim if succeeds { @logged(old self, stamp, :scored(judge, printed, score)) }
+
   @apply(Event { stamp, action: :scored(judge, @plan.alphabet.normalize(code), score) })
 }
 
 // Makes a judge's scores final. That can't be undone, so a missing score is refused by default.
 pub fn Study.lock(edit self, judge: Str, stamp: Stamp, allow_unscored: Bool = false) fails Refusal {
+  claim succeeds
+    == (is_signed(stamp)
+      and (old self).is_at(judge, :scoring)
+      and (allow_unscored or (old self).unscored(judge).is_empty()))
+
+  claim if succeeds {
+    @logged(old self, stamp, :locked(judge)) and @is_at(judge, :closed)
+  }
+
+  claim if succeeds and not allow_unscored {
+    every code in @sheet(judge).codes { last_score(@log(), judge, code) is not none }
+  }
+
   if not allow_unscored and @stage(judge) == :scoring {
     codes = @unscored(judge)
     if not codes.is_empty() { fail :unscored(codes) }
@@ -127,16 +159,31 @@ pub fn Study.lock(edit self, judge: Str, stamp: Stamp, allow_unscored: Bool = fa
 
 // Stands in for a judge's lock. It ends their scoring too, since later scores might not be blind.
 pub fn Study.override_lock(edit self, judge: Str, reason: Str, stamp: Stamp) fails Refusal {
+  claim succeeds == (is_signed(stamp) and (old self).is_at(judge, :scoring) and is_given(reason))
+  claim if succeeds {
+    @logged(old self, stamp, :overrode_lock(judge, reason)) and @is_at(judge, :closed)
+  }
+
   @apply(Event { stamp, action: :overrode_lock(judge, reason) })
 }
 
 // Adds a judge's rows to the key, with each serving's group but not its sample.
 pub fn Study.open_groups(edit self, judge: Str, stamp: Stamp) fails Refusal {
+  claim succeeds == (is_signed(stamp) and (old self).is_at(judge, :closed))
+  claim if succeeds {
+    @logged(old self, stamp, :opened_groups(judge)) and @is_at(judge, :groups_open)
+  }
+
   @apply(Event { stamp, action: :opened_groups(judge) })
 }
 
 // Adds the samples' names to a judge's rows of the key.
 pub fn Study.open_identities(edit self, judge: Str, stamp: Stamp) fails Refusal {
+  claim succeeds == (is_signed(stamp) and (old self).is_at(judge, :groups_open))
+  claim if succeeds {
+    @logged(old self, stamp, :opened_identities(judge)) and @is_at(judge, :identities_open)
+  }
+
   @apply(Event { stamp, action: :opened_identities(judge) })
 }
 
@@ -164,18 +211,6 @@ pub fn Study.key(self) -> Key {
   Key { rows }
 }
 
-// One of the names is this one, but for its case, its outer spaces or how an accent was typed.
-spec fn is_among(name: Str, names: [Text]) -> Bool {
-  any other in names { unicode.name_key(other) == unicode.name_key(name) }
-}
-
-// The log has the judge's lock or override, and an opening for all that the row shows.
-spec fn is_cleared(row: KeyRow, log: [Event]) -> Bool {
-  log.any(event => closes(event.action, row.judge))
-    and log.any(event => event.action == :opened_groups(row.judge))
-    and (row.sample is none or log.any(event => event.action == :opened_identities(row.judge)))
-}
-
 // Every change to a study goes through here.
 fn Study.apply(edit self, event: Event) fails Refusal {
   claim if succeeds { @log() == (old self).log() + [event] } else { identical(self, old self) }
@@ -200,6 +235,8 @@ fn Study.check_preparer(self, name: Str) fails Refusal {
 }
 
 fn Study.check_code(self, judge: Str, code: Str) fails Refusal {
+  claim succeeds == (@plan.judges.has(judge) and @sheet(judge).codes.has(code))
+
   owner = @layout.owner_of(code)
   if owner is some(seat) and @plan.judges[seat] == judge { return }
   _ = @seat_of(judge)

@@ -19,6 +19,20 @@ test "a code may be typed in either case, with spaces around it" {
   expect study.unscored("Ann") == codes[1..]
 }
 
+// The claim on `score` starts from the code as it's read, so this covers the reading.
+test "a code that's typed as it was printed is accepted, in any alphabet" (chars: List<Char>) {
+  var text = "47"
+  for c in chars {
+    _ = Alphabet("{text}{c}", allow_look_alikes: true) catch _ { continue }
+    text.push_char(c)
+  }
+
+  var study =
+    Study(Plan { ..tea_plan(), alphabet: Alphabet(text, allow_look_alikes: true) }, random)
+  score_and_lock(edit study, "Ann")
+  expect study.stage("Ann") == :closed
+}
+
 test "a score needs a judge, one of their codes and a signature" {
   var study = tea_study()
   code = study.sheet("Ann").codes[0]
