@@ -2,7 +2,7 @@
 
 import ./src/codes { are_apart }
 import ./src/plan { Plan }
-import ./src/study { Study }
+import ./src/study { Study, codes_in_rows, groups_follow_samples, opened_servings_of, sheet_serves }
 
 // Any two codes are apart, whether they're on one sheet or on two.
 pub proof fn no_slip_gives_another_code(study: Study, judge: Str, i: Size, other: Str, j: Size) {
@@ -21,4 +21,40 @@ pub proof fn sheets_ignore_identities(plan: Plan, samples: List<Text>, random: [
       and Study.new(Plan { ..plan, samples }, random) returns b {
     a.sheet(judge) == b.sheet(judge)
   }
+}
+
+// Once a judge's groups are open, the key has one row for each of their codes, in the sheet's
+// order.
+pub proof fn the_key_has_every_opened_row(study: Study, judge: Str) {
+  require study.log().any(event => event.action == :opened_groups(judge))
+  claim if study.key() returns key and study.sheet(judge) returns sheet {
+    key.rows.filter(row => row.judge == judge).map(row => row.code) == sheet.codes
+  }
+
+  opened_servings_of(study, judge, study.plan.judges.size)
+  if study.key() returns key { codes_in_rows(key.rows, judge) }
+}
+
+// This holds for the rows of one judge or of two, and before the samples are named as well as
+// after.
+pub proof fn rows_share_a_group_just_when_they_share_a_sample(study: Study, i: Size, j: Size) {
+  claim if study.key() returns key and key.rows.get(i) is some(a) and key.rows.get(j) is some(b) {
+    (a.group == b.group) == (study.sample_under(a.code) == study.sample_under(b.code))
+      and (a.sample is none or b.sample is none or (a.group == b.group) == (a.sample == b.sample))
+  }
+
+  if study.key() returns key and key.rows.get(i) is some(a) and key.rows.get(j) is some(b) {
+    groups_follow_samples(study, a, b)
+  }
+}
+
+pub proof fn the_key_gives_every_judge_every_sample(study: Study, judge: Str, sample: Str) {
+  require study.plan.judges.has(judge) and study.plan.samples.has(sample)
+  require study.log().any(event => event.action == :opened_identities(judge))
+  claim if study.key() returns key {
+    any row in key.rows { row.judge == judge and row.sample == sample }
+  }
+
+  the_key_has_every_opened_row(study, judge)
+  sheet_serves(study, judge, sample)
 }

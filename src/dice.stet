@@ -29,8 +29,17 @@ pub fn Dice.below(edit self, n: Int) -> Int {
 // Returns the numbers from 0 to n - 1, with every order equally likely.
 pub fn Dice.permutation(edit self, n: Size) -> List<Int> {
   claim result.size == n and is_permutation(result, range_list(0, n))
+  claim is_shuffle(result, n)
 
   var numbers = List.filled_by(n, i => i)
   for i in reverse 1..n { numbers.swap(i, @below(i + 1)) }
   numbers
+}
+
+// The numbers from 0 to n - 1, once each.
+pub spec fn is_shuffle(numbers: [Int], n: Int) -> Bool {
+  numbers.size == n
+    and (every number in numbers { 0 <= number < n })
+    and (every number in 0..n { numbers.has(number) })
+    and numbers.all_distinct(number => number)
 }

@@ -3,7 +3,7 @@
 import json
 
 import ./codes { are_all_apart, are_apart, draw_codes }
-import ./dice { Dice }
+import ./dice { Dice, is_shuffle }
 import ./order { draw_order, serves_all }
 import ./plan { Shape }
 
@@ -23,6 +23,7 @@ pub type Layout {
 
   claim @sheet_size >= 1 and every at, code in @codes { @owners.get(code) == at / @sheet_size }
   claim every code, _ in @owners { @codes.has(code) }
+  claim is_shuffle(@groups, @sample_count)
 
 pub fn Layout.draw(shape: Shape, random: [u8]) -> Layout {
   require shape.sample_count >= 1
@@ -77,4 +78,15 @@ pub proof fn servings_are_apart(layout: Layout, a: Size, i: Size, b: Size, j: Si
   require a < layout.orders.size and b < layout.orders.size
   require i < layout.sheet_size and j < layout.sheet_size and (a != b or i != j)
   claim are_apart(utf8_chars(layout.codes_of(a)[i]), utf8_chars(layout.codes_of(b)[j]))
+}
+
+pub spec fn Layout.sample_under(self, code: Str) -> Int? {
+  at = try @codes.find(code)
+  order = try @orders.get(at / @sheet_size)
+  order.get(at % @sheet_size)
+}
+
+pub proof fn sample_under_code(layout: Layout, judge: Size, position: Size) {
+  require judge < layout.orders.size and position < layout.sheet_size
+  claim layout.sample_under(layout.codes_of(judge)[position]) == layout.orders[judge][position]
 }

@@ -1,6 +1,6 @@
 // A study holds the key. This is the only module that sees names and the layout together.
 
-part saving, terms
+part saving, terms, lemmas/study
 
 import unicode
 
@@ -8,8 +8,8 @@ import ./alphabet { Alphabet }
 import ./archive { Archive, LoadError, digest }
 import ./cups { FillingList, FillingRow, LabelingList, LabelingRow }
 import ./event { Action, Event, Score, Stamp }
-import ./key { Key, KeyRow, group_name }
-import ./layout { Layout }
+import ./key { Key, KeyRow, group_name, letters_differ, letters_for }
+import ./layout { Layout, sample_under_code }
 import ./logbook { Logbook, Stage, closes, did, last_score, overrode_split }
 import ./plan { Plan, PlanError, are_good_names, can_be_run, min_random_bytes, shape_of }
 import ./refusal { Refusal }
@@ -190,13 +190,22 @@ pub fn Study.open_identities(edit self, judge: Str, stamp: Stamp) fails Refusal 
 // Returns as much of the key as has been opened.
 pub fn Study.key(self) -> Key {
   claim every row in result.rows { is_cleared(row, @log()) }
-  claim every row in result.rows { row.score == @logbook.score(row.judge, row.code) }
+  claim every row in result.rows { @is_true(row) }
+  claim result.rows.map(row => (row.judge, row.code)) == @opened_servings(@plan.judges.size)
 
   var rows = List<KeyRow>()
   for seat, judge in @plan.judges {
+    invariant every row in rows { @is_true(row) }
+    invariant rows.map(row => (row.judge, row.code)) == @opened_servings(seat)
+
     if not @logbook.are_groups_open(judge) { continue }
     is_named = @logbook.stage(judge) == :identities_open
     for position, code in @layout.codes_of(seat) {
+      invariant every row in rows { @is_true(row) }
+      invariant rows.map(row => (row.judge, row.code))
+        == @opened_servings(seat) + @layout.codes_of(seat)[..position].map(done => (judge, done))
+
+      proof sample_under_code(@layout, seat, position)
       sample = @layout.orders[seat][position]
       rows.push(KeyRow {
         judge,

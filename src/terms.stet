@@ -38,3 +38,33 @@ spec fn is_cleared(row: KeyRow, log: [Event]) -> Bool {
     and log.any(event => event.action == :opened_groups(row.judge))
     and (row.sample is none or log.any(event => event.action == :opened_identities(row.judge)))
 }
+
+// The sample that the draw put under a code. The key and the lists are held to this.
+pub spec fn Study.sample_under(self, code: Str) -> Text? {
+  @plan.samples.get(try @layout.sample_under(code))
+}
+
+spec fn Study.group_under(self, code: Str) -> [Int]? {
+  letters_for(1 + try @layout.groups.get(try @layout.sample_under(code)))
+}
+
+// The judge and code of each serving whose group is open, for the first few judges.
+spec fn Study.opened_servings(self, judge_count: Int) -> [(Text, Text)] {
+  if judge_count <= 0 or judge_count > @plan.judges.size { return [] }
+  seat = judge_count - 1
+  judge = @plan.judges[seat]
+  @opened_servings(seat)
+    + if @logbook.are_groups_open(judge) {
+      @layout.codes_of(seat).map(code => (judge, code))
+    } else {
+      []
+    }
+}
+
+// The row has the code's last score and its group, and its sample just if that has been opened.
+spec fn Study.is_true(self, row: KeyRow) -> Bool {
+  row.score == last_score(@log(), row.judge, row.code)
+    and @group_under(row.code) == utf8_chars(row.group)
+    and @sample_under(row.code) is some(sample)
+    and row.sample == if @is_at(row.judge, :identities_open) { some(sample) } else { none }
+}

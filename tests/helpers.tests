@@ -1,4 +1,4 @@
-import blindlabels { Plan, Stamp, Study }
+import blindlabels { Alphabet, Plan, Stamp, Study }
 
 pub const random = "these stand in for random bytes"
 
@@ -7,6 +7,31 @@ pub fn tea_plan() -> Plan {
 }
 
 pub fn tea_study() -> Study { Study(tea_plan(), random) }
+
+type SampleCount = Int where 1 <= it <= 30  // Past 26, a group takes two letters.
+type JudgeCount = Int where 1 <= it <= 4
+type Repeats = Int where 0 <= it <= 12
+
+// A test that takes one of these is run on studies of many shapes.
+pub data Design {
+  sample_count: SampleCount,
+  judge_count: JudgeCount,
+  repeats: Repeats,
+  has_letters: Bool,
+  seed: u32,
+}
+
+// The names are out of alphabetical order, so a sorted list doesn't line up with the plan by luck.
+pub fn Design.study(self) -> Study {
+  plan = Plan {
+    samples: List.filled_by(@sample_count, n => "Tea {(7 * n + 20) % 31}"),
+    judges: List.filled_by(@judge_count, n => "Judge {(3 * n + 2) % 5}"),
+    repeats: @repeats,
+    alphabet: if @has_letters { Alphabet("CFЖ茶") } else { Alphabet.digits() },
+  }
+
+  Study(plan, @seed.zero_pad(16))
+}
 
 pub fn signed(name: Str) -> Stamp { Stamp { by: name, at: Moment.epoch() } }
 

@@ -1,6 +1,6 @@
 import blindlabels { Consistency, Plan, Score, Study }
 
-import ./helpers { force_open, random, score_and_lock, signed, tea_plan, tea_study }
+import ./helpers { Design, force_open, random, score_and_lock, signed, tea_plan, tea_study }
 
 test "a judge's key opens to groups and then to identities, once they've locked" {
   var study = tea_study()
@@ -29,6 +29,26 @@ test "each sample has a group of its own, which is the same for every judge" (se
   rows = study.key().rows
   expect Set.of(rows.map(row => row.group)).keys().sorted() == ["A", "B", "C"]
   expect Set.of(rows.map(row => (row.group, row.sample))).size == 3
+}
+
+test "in any study, the key has each opened serving, and a group for each sample" (design: Design) {
+  var study = design.study()
+  judges = study.plan.judges
+
+  // The last judge is opened first, and the rows still come in the plan's order.
+  for opened in reverse 0..judges.size {
+    force_open(edit study, judges[opened])
+    expect study.key().rows.map(row => (row.judge, row.code))
+      == judges[opened..].flat_map(judge => study.sheet(judge).codes.map(code => (judge, code)))
+  }
+
+  rows = study.key().rows
+  expect Set.of(rows.map(row => row.group)).size == design.sample_count
+  expect Set.of(rows.map(row => (row.group, row.sample))).size == design.sample_count
+  for judge in judges {
+    served = rows.filter(row => row.judge == judge).filter_map(row => row.sample)
+    expect Set.of(served) == Set.of(study.plan.samples)
+  }
 }
 
 test "neither the lowest code nor group A favors a sample" {

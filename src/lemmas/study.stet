@@ -1,0 +1,47 @@
+// Why the laws in proved.stet follow from the claims on a study's methods.
+
+part of study
+
+pub proof fn groups_follow_samples(study: Study, a: KeyRow, b: KeyRow) {
+  require study.is_true(a) and study.is_true(b)
+  claim (a.group == b.group) == (study.sample_under(a.code) == study.sample_under(b.code))
+
+  utf8_back(a.group, b.group)
+  if study.layout.sample_under(a.code) is some(i)
+      and study.layout.sample_under(b.code) is some(j)
+      and i != j {
+    letters_differ(1 + study.layout.groups[i], 1 + study.layout.groups[j])
+  }
+}
+
+pub proof fn opened_servings_of(study: Study, judge: Str, judge_count: Int) {
+  require 0 <= judge_count <= study.plan.judges.size
+  claim if study.plan.judges.find(judge) is some(seat) {
+    study.opened_servings(judge_count).filter(pair => pair.0 == judge).map(pair => pair.1)
+      == if seat < judge_count and study.logbook.are_groups_open(judge) {
+        study.layout.codes_of(seat)
+      } else {
+        []
+      }
+  }
+
+  if judge_count > 0 { opened_servings_of(study, judge, judge_count - 1) }
+}
+
+pub proof fn codes_in_rows(rows: [KeyRow], judge: Str) {
+  claim rows.filter(row => row.judge == judge).map(row => row.code)
+    == rows.map(row => (row.judge, row.code)).filter(pair => pair.0 == judge).map(pair => pair.1)
+}
+
+pub proof fn sheet_serves(study: Study, judge: Str, sample: Str) {
+  require study.plan.samples.has(sample)
+  claim if study.sheet(judge) returns sheet {
+    any code in sheet.codes { study.sample_under(code) == sample }
+  }
+
+  if study.plan.judges.find(judge) is some(seat)
+      and study.plan.samples.find(sample) is some(number)
+      and study.layout.orders[seat].find(number) is some(position) {
+    sample_under_code(study.layout, seat, position)
+  }
+}
