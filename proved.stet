@@ -1,8 +1,12 @@
 // Rules that compare several calls. This file is only here for its proofs.
 
 import ./src/codes { are_apart }
+import ./src/event { Stamp }
 import ./src/plan { Plan }
-import ./src/study { Study, codes_in_rows, groups_follow_samples, opened_servings_of, sheet_serves }
+import ./src/study {
+  Study, codes_in_rows, groups_follow_samples, lists_serve, lists_serve_the_draw,
+  opened_servings_of, sheet_serves,
+}
 
 // Any two codes are apart, whether they're on one sheet or on two.
 pub proof fn no_slip_gives_another_code(study: Study, judge: Str, i: Size, other: Str, j: Size) {
@@ -57,4 +61,48 @@ pub proof fn the_key_gives_every_judge_every_sample(study: Study, judge: Str, sa
 
   the_key_has_every_opened_row(study, judge)
   sheet_serves(study, judge, sample)
+}
+
+// Following both lists puts the sample that the key names under each code, and no other.
+pub fn the_lists_agree_with_the_key(
+  edit study: Study,
+  filler: Stamp,
+  labeler: Stamp,
+  at: Size,
+  sample: Str,
+) -> ProofOnly<Bool> {
+  claim if succeeds { result }
+
+  filling = study.take_filling_list(filler).rows
+  labeling = study.take_labeling_list(labeler).rows
+  key = study.key()
+  row = key.rows.get(at) else return proof_only(true)
+  proof lists_serve_the_draw(study, filling, labeling, row.judge, row.code, sample)
+  proof_only(
+    row.sample is none
+      or (row.sample == sample) == lists_serve(filling, labeling, row.judge, row.code, sample)
+  )
+}
+
+pub fn the_lists_give_every_judge_every_sample(
+  edit study: Study,
+  filler: Stamp,
+  labeler: Stamp,
+  judge: Str,
+  sample: Str,
+) -> ProofOnly<Bool> {
+  require study.plan.judges.has(judge) and study.plan.samples.has(sample)
+  claim if succeeds { result }
+
+  filling = study.take_filling_list(filler).rows
+  labeling = study.take_labeling_list(labeler).rows
+  sheet = study.sheet(judge)
+  proof sheet_serves(study, judge, sample)
+  prove every code in sheet.codes {
+    study.sample_under(code) != sample or lists_serve(filling, labeling, judge, code, sample)
+  } by {
+    lists_serve_the_draw(study, filling, labeling, judge, code, sample)
+  }
+
+  proof_only(any code in sheet.codes { lists_serve(filling, labeling, judge, code, sample) })
 }

@@ -23,7 +23,8 @@ pub type Layout {
 
   claim @sheet_size >= 1 and every at, code in @codes { @owners.get(code) == at / @sheet_size }
   claim every code, _ in @owners { @codes.has(code) }
-  claim is_shuffle(@groups, @sample_count)
+  claim is_shuffle(@groups, @sample_count) and is_shuffle(@cups, @codes.size)
+  claim is_permutation(@cups, range_list(0, @codes.size))
 
 pub fn Layout.draw(shape: Shape, random: [u8]) -> Layout {
   require shape.sample_count >= 1
@@ -59,6 +60,10 @@ pub fn Layout.codes_of(self, judge: Size) -> [Text] {
 }
 
 pub fn Layout.cup_number(self, judge: Size, position: Size) -> Int {
+  proved require judge < @orders.size and position < @sheet_size
+  claim result == @cup_numbers()[judge * @sheet_size + position]
+  claim @code_on(result) == @codes_of(judge)[position]
+
   @cups[judge * @sheet_size + position] + 1
 }
 
@@ -90,3 +95,12 @@ pub proof fn sample_under_code(layout: Layout, judge: Size, position: Size) {
   require judge < layout.orders.size and position < layout.sheet_size
   claim layout.sample_under(layout.codes_of(judge)[position]) == layout.orders[judge][position]
 }
+
+// The cups in the order of the codes, counting from 1.
+pub spec fn Layout.cup_numbers(self) -> [Int] {
+  claim is_permutation(result, range_list(1, @orders.size * @sheet_size + 1))
+
+  @cups.map(cup => cup + 1)
+}
+
+pub spec fn Layout.code_on(self, cup: Int) -> Text? { @codes.get(try @cups.find(cup - 1)) }

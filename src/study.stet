@@ -81,11 +81,23 @@ pub fn Study.unscored(self, judge: Str) -> List<Text> fails Refusal {
 pub fn Study.take_filling_list(edit self, stamp: Stamp) -> FillingList fails Refusal {
   claim succeeds == (old self).may_take_list(stamp, other: :took_labeling_list)
   claim if succeeds { @logged(old self, stamp, :took_filling_list) }
+  claim if succeeds { @is_filling_list(result.rows) }
+  claim if succeeds {
+    result.rows.sorted((a, b) => (a.sample[..], a.cup) < (b.sample[..], b.cup))
+  }
 
   @apply(Event { stamp, action: :took_filling_list })
   var rows = List<FillingRow>()
   for seat, order in @layout.orders {
+    invariant rows.map(row => row.cup) == @layout.cup_numbers()[..seat * @layout.sheet_size]
+    invariant every row in rows { @sample_in(row.cup) == row.sample }
+
     for position, sample in order {
+      invariant rows.map(row => row.cup)
+        == @layout.cup_numbers()[..seat * @layout.sheet_size + position]
+      invariant every row in rows { @sample_in(row.cup) == row.sample }
+
+      proof sample_under_code(@layout, seat, position)
       rows.push(FillingRow {
         sample: @plan.samples[sample],
         cup: @layout.cup_number(seat, position),
@@ -94,7 +106,9 @@ pub fn Study.take_filling_list(edit self, stamp: Stamp) -> FillingList fails Ref
   }
 
   // In the order of serving, these rows would line up with the sheets.
+  spec unsorted = rows
   rows.sort_by(row => (row.sample[..], row.cup))
+  proof permutation_map(rows, unsorted, row => row.cup)
   FillingList { rows }
 }
 
@@ -102,16 +116,27 @@ pub fn Study.take_filling_list(edit self, stamp: Stamp) -> FillingList fails Ref
 pub fn Study.take_labeling_list(edit self, stamp: Stamp) -> LabelingList fails Refusal {
   claim succeeds == (old self).may_take_list(stamp, other: :took_filling_list)
   claim if succeeds { @logged(old self, stamp, :took_labeling_list) }
+  claim if succeeds { @is_labeling_list(result.rows) }
 
   @apply(Event { stamp, action: :took_labeling_list })
   var rows = List<LabelingRow>()
   for seat, judge in @plan.judges {
+    invariant rows.map(row => row.cup) == @layout.cup_numbers()[..seat * @layout.sheet_size]
+    invariant every row in rows { @is_true_label(row) }
+
     for position, code in @layout.codes_of(seat) {
+      invariant rows.map(row => row.cup)
+        == @layout.cup_numbers()[..seat * @layout.sheet_size + position]
+      invariant every row in rows { @is_true_label(row) }
+
       rows.push(LabelingRow { cup: @layout.cup_number(seat, position), judge, code })
     }
   }
 
+  spec unsorted = rows
   rows.sort_by_int(row => row.cup)
+  proof permutation_map(rows, unsorted, row => row.cup)
+  proof permutation_sorted(rows.map(row => row.cup), @all_cups(), (a, b) => a < b)
   LabelingList { rows }
 }
 

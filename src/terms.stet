@@ -39,6 +39,10 @@ spec fn is_cleared(row: KeyRow, log: [Event]) -> Bool {
     and (row.sample is none or log.any(event => event.action == :opened_identities(row.judge)))
 }
 
+spec fn Study.has_code(self, judge: Str, code: Str) -> Bool {
+  @plan.judges.find(judge) is some(seat) and @layout.codes_of(seat).has(code)
+}
+
 // The sample that the draw put under a code. The key and the lists are held to this.
 pub spec fn Study.sample_under(self, code: Str) -> Text? {
   @plan.samples.get(try @layout.sample_under(code))
@@ -63,8 +67,46 @@ spec fn Study.opened_servings(self, judge_count: Int) -> [(Text, Text)] {
 
 // The row has the code's last score and its group, and its sample just if that has been opened.
 spec fn Study.is_true(self, row: KeyRow) -> Bool {
-  row.score == last_score(@log(), row.judge, row.code)
+  @has_code(row.judge, row.code)
+    and row.score == last_score(@log(), row.judge, row.code)
     and @group_under(row.code) == utf8_chars(row.group)
     and @sample_under(row.code) is some(sample)
     and row.sample == if @is_at(row.judge, :identities_open) { some(sample) } else { none }
+}
+
+spec fn Study.sample_in(self, cup: Int) -> Text? { @sample_under(try @layout.code_on(cup)) }
+
+// The numbers from 1 to the count of all servings.
+spec fn Study.all_cups(self) -> [Int] {
+  range_list(1, @plan.judges.size * (@plan.samples.size + @plan.repeats) + 1)
+}
+
+// Each cup comes once, with the sample that belongs under its code.
+spec fn Study.is_filling_list(self, rows: [FillingRow]) -> Bool {
+  is_permutation(rows.map(row => row.cup), @all_cups())
+    and every row in rows { @sample_in(row.cup) == row.sample }
+}
+
+// Each cup comes once and in order, with its code and the judge who has that code.
+spec fn Study.is_labeling_list(self, rows: [LabelingRow]) -> Bool {
+  rows.map(row => row.cup) == @all_cups() and every row in rows { @is_true_label(row) }
+}
+
+spec fn Study.is_true_label(self, row: LabelingRow) -> Bool {
+  @layout.code_on(row.cup) == row.code and @has_code(row.judge, row.code)
+}
+
+// One cup is filled with this sample, and labeled with this judge's code.
+pub spec fn lists_serve(
+  filling: [FillingRow],
+  labeling: [LabelingRow],
+  judge: Str,
+  code: Str,
+  sample: Str,
+) -> Bool {
+  any label in labeling {
+    label.judge == judge
+      and label.code == code
+      and any fill in filling { fill.cup == label.cup and fill.sample == sample }
+  }
 }

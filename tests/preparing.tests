@@ -1,6 +1,6 @@
 import blindlabels { Study }
 
-import ./helpers { force_open, signed, tea_plan, tea_study }
+import ./helpers { Design, force_open, signed, tea_plan, tea_study }
 
 test "following both lists puts each sample under the code that the key gives" (seed: u32) {
   var study = Study(tea_plan(), seed.zero_pad(16))
@@ -12,6 +12,25 @@ test "following both lists puts each sample under the code that the key gives" (
   served = labeling.map(row => (row.judge, row.code, some(contents[row.cup])))
   for judge in ["Ann", "Bo"] { force_open(edit study, judge) }
   expect Set.of(served) == Set.of(study.key().rows.map(row => (row.judge, row.code, row.sample)))
+}
+
+test "in any study, the lists give every judge every sample, as the key says" (design: Design) {
+  var study = design.study()
+  filling = study.take_filling_list(signed("Eve")).rows
+  labeling = study.take_labeling_list(signed("Fay")).rows
+  cups = List.filled_by(design.judge_count * (design.sample_count + design.repeats), at => at + 1)
+  expect filling.map(row => row.cup).sorted() == cups and labeling.map(row => row.cup) == cups
+
+  contents = Map.of(filling, row => (row.cup, row.sample))
+  for judge in copy study.plan.judges {
+    served =
+      Map.of(labeling.filter(row => row.judge == judge), row => (row.code, contents[row.cup]))
+    expect Set.of(served.values()) == Set.of(study.plan.samples)
+
+    force_open(edit study, judge)
+    named = study.key().rows.filter(row => row.judge == judge).map(row => row.sample)
+    expect named == study.sheet(judge).codes.map(code => some(served[code]))
+  }
 }
 
 test "neither a cup's number nor its place in the filling list says when it's served" {

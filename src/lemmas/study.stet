@@ -45,3 +45,28 @@ pub proof fn sheet_serves(study: Study, judge: Str, sample: Str) {
     sample_under_code(study.layout, seat, position)
   }
 }
+
+pub proof fn lists_serve_the_draw(
+  study: Study,
+  filling: [FillingRow],
+  labeling: [LabelingRow],
+  judge: Str,
+  code: Str,
+  sample: Str,
+) {
+  require study.is_filling_list(filling) and study.is_labeling_list(labeling)
+  claim lists_serve(filling, labeling, judge, code, sample)
+    == (study.has_code(judge, code) and study.sample_under(code) == sample)
+
+  if study.plan.judges.find(judge) is some(seat)
+      and study.layout.codes_of(seat).find(code) is some(position) {
+    cup = study.layout.cup_number(seat, position)
+    prove labeling[cup - 1].cup == cup and labeling[cup - 1].code == code
+    prove study.is_true_label(labeling[cup - 1])
+    prove study.layout.owner_of(code) == seat
+    prove labeling[cup - 1].judge == judge
+    prove study.all_cups()[cup - 1] == cup
+    permutation_has_same_items(filling.map(row => row.cup), study.all_cups())
+    prove any fill in filling { fill.cup == cup }
+  }
+}
