@@ -1,11 +1,12 @@
 // Rules that compare several calls. This file is only here for its proofs.
 
+import ./src/alphabet { Alphabet }
 import ./src/codes { are_apart }
 import ./src/event { Stamp }
 import ./src/plan { Plan }
 import ./src/study {
   Study, codes_in_rows, groups_follow_samples, lists_serve, lists_serve_the_draw,
-  opened_servings_of, sheet_serves,
+  opened_servings_of, sample_on_sheet, sheet_serves,
 }
 
 // Any two codes are apart, whether they're on one sheet or on two.
@@ -24,6 +25,44 @@ pub proof fn sheets_ignore_identities(plan: Plan, samples: List<Text>, random: [
   claim if Study.new(plan, random) returns a
       and Study.new(Plan { ..plan, samples }, random) returns b {
     a.sheet(judge) == b.sheet(judge)
+  }
+}
+
+// The sheets don't even depend on which servings are samples and which are repeats. They're the
+// sheets of a study that has one sample throughout, so no code can follow a sample's place in the
+// plan, or mark a repeat.
+pub proof fn sheets_ignore_what_is_served(
+  plan: Plan,
+  samples: List<Text>,
+  repeats: Size,
+  random: [u8],
+  judge: Str,
+) {
+  require samples.size + repeats == plan.samples.size + plan.repeats and plan.judges.has(judge)
+  claim if Study.new(plan, random) returns a
+      and Study.new(Plan { ..plan, samples, repeats }, random) returns b {
+    a.sheet(judge) == b.sheet(judge)
+  }
+}
+
+// Nor can a sample follow a code. With other codes, each judge is served just the same.
+pub proof fn servings_ignore_the_codes(
+  plan: Plan,
+  alphabet: Alphabet,
+  code_length: Size?,
+  random: [u8],
+  judge: Str,
+  at: Size,
+) {
+  require plan.judges.has(judge) and at < plan.samples.size + plan.repeats
+  claim if Study.new(plan, random) returns a
+      and Study.new(Plan { ..plan, alphabet, code_length }, random) returns b {
+    a.sample_under(a.sheet(judge).codes[at]) == b.sample_under(b.sheet(judge).codes[at])
+  }
+
+  if Study.new(plan, random) returns a { sample_on_sheet(a, judge, at) }
+  if Study.new(Plan { ..plan, alphabet, code_length }, random) returns b {
+    sample_on_sheet(b, judge, at)
   }
 }
 

@@ -2,6 +2,7 @@
 
 import json
 
+import ./alphabet { Alphabet }
 import ./codes { are_all_apart, are_apart, draw_codes }
 import ./dice { Dice, is_shuffle }
 import ./order { draw_order, serves_all }
@@ -31,25 +32,43 @@ pub fn Layout.draw(shape: Shape, random: [u8]) -> Layout {
   claim result.sample_count == shape.sample_count and result.orders.size == shape.judge_count
   claim result.sheet_size == shape.sample_count + shape.repeats
 
-  // The codes have dice of their own, so they don't depend on what's served under them.
-  var code_dice = Dice(random, "codes"), order_dice = Dice(random, "orders")
   sheet_size = shape.sample_count + shape.repeats
-  codes =
-    draw_codes(shape.alphabet, shape.code_length, shape.judge_count * sheet_size, edit code_dice)
+  codes = codes_for(shape.alphabet, shape.code_length, shape.judge_count * sheet_size, random)
+  orders = orders_for(shape.sample_count, shape.repeats, shape.judge_count, random)
 
   var owners = Map<Text, Size>()
   for at, code in codes { owners[code] = at / sheet_size }
-
-  var orders = List<List<Int>>()
-  for _ in 0..shape.judge_count {
-    orders.push(draw_order(shape.sample_count, shape.repeats, edit order_dice))
-  }
 
   var group_dice = Dice(random, "groups"), cup_dice = Dice(random, "cups")
   groups = group_dice.permutation(shape.sample_count)
   cups = cup_dice.permutation(codes.size)
 
   Layout { sample_count: shape.sample_count, sheet_size, codes, owners, orders, groups, cups }
+}
+
+// The codes have dice of their own, and aren't told what's served under them.
+fn codes_for(alphabet: Alphabet, length: Size, count: Size, random: [u8]) -> List<Text> {
+  claim result.size == count and are_all_apart(result)
+
+  var dice = Dice(random, "codes")
+  draw_codes(alphabet, length, count, edit dice)
+}
+
+// Nor are the orders told the codes.
+fn orders_for(
+  sample_count: Size,
+  repeats: Size,
+  judge_count: Size,
+  random: [u8],
+) -> List<List<Int>> {
+  claim result.size == judge_count
+  claim every order in result {
+    order.size == sample_count + repeats and serves_all(order, sample_count)
+  }
+
+  var dice = Dice(random, "orders"), orders = List<List<Int>>()
+  for _ in 0..judge_count { orders.push(draw_order(sample_count, repeats, edit dice)) }
+  orders
 }
 
 pub fn Layout.codes_of(self, judge: Size) -> [Text] {

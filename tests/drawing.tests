@@ -1,6 +1,6 @@
 import blindlabels { Alphabet, Plan, Study }
 
-import ./helpers { random, tea_plan, tea_study }
+import ./helpers { Design, random, tea_plan, tea_study }
 
 test "each judge has a separate set of codes" {
   study = tea_study()
@@ -13,6 +13,18 @@ test "the codes follow the random bytes, and not the samples" {
   renamed = Plan { ..tea_plan(), samples: ["Placebo", "Low dose", "High dose"] }
   expect Study(renamed, random).sheet("Ann") == tea_study().sheet("Ann")
   expect Study(tea_plan(), "{random}!").sheet("Ann") != tea_study().sheet("Ann")
+}
+
+test "a study has the sheets of one that serves a single sample throughout" (design: Design) {
+  study = design.study()
+  plain = Plan {
+    ..study.plan,
+    samples: ["Water"],
+    repeats: design.sample_count + design.repeats - 1,
+  }
+
+  blank = Study(plain, design.seed.zero_pad(16))
+  for judge in plain.judges { expect study.sheet(judge) == blank.sheet(judge) }
 }
 
 fn code_length(plan: Plan) -> Int { Study(plan, random).sheet("Ann").codes[0].char_count() }

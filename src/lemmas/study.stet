@@ -33,6 +33,16 @@ pub proof fn codes_in_rows(rows: [KeyRow], judge: Str) {
     == rows.map(row => (row.judge, row.code)).filter(pair => pair.0 == judge).map(pair => pair.1)
 }
 
+pub proof fn sample_on_sheet(study: Study, judge: Str, at: Size) {
+  require at < study.plan.samples.size + study.plan.repeats
+  claim if study.plan.judges.find(judge) is some(seat) {
+    study.sample_under(study.layout.codes_of(seat)[at])
+      == study.plan.samples[study.layout.orders[seat][at]]
+  }
+
+  if study.plan.judges.find(judge) is some(seat) { sample_under_code(study.layout, seat, at) }
+}
+
 pub proof fn sheet_serves(study: Study, judge: Str, sample: Str) {
   require study.plan.samples.has(sample)
   claim if study.sheet(judge) returns sheet {
