@@ -123,3 +123,8 @@ pub spec fn Layout.cup_numbers(self) -> [Int] {
 }
 
 pub spec fn Layout.code_on(self, cup: Int) -> Text? { @codes.get(try @cups.find(cup - 1)) }
+
+// Both have the same codes on the same sheets and cups, whatever is under them.
+pub spec fn Layout.has_labels_of(self, other: Layout) -> Bool {
+  @sheet_size == other.sheet_size and @codes == other.codes and @cups == other.cups
+}

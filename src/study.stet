@@ -1,6 +1,6 @@
 // A study holds the key. This is the only module that sees names and the layout together.
 
-part saving, terms, lemmas/study
+part saving, secrecy, terms, lemmas/study
 
 import unicode
 
@@ -87,6 +87,13 @@ pub fn Study.take_filling_list(edit self, stamp: Stamp) -> FillingList fails Ref
   }
 
   @apply(Event { stamp, action: :took_filling_list })
+  FillingList { rows: @filling_rows() }
+}
+
+fn Study.filling_rows(self) -> List<FillingRow> {
+  claim @is_filling_list(result)
+  claim result.sorted((a, b) => (a.sample[..], a.cup) < (b.sample[..], b.cup))
+
   var rows = List<FillingRow>()
   for seat, order in @layout.orders {
     invariant rows.map(row => row.cup) == @layout.cup_numbers()[..seat * @layout.sheet_size]
@@ -109,7 +116,7 @@ pub fn Study.take_filling_list(edit self, stamp: Stamp) -> FillingList fails Ref
   spec unsorted = rows
   rows.sort_by(row => (row.sample[..], row.cup))
   proof permutation_map(rows, unsorted, row => row.cup)
-  FillingList { rows }
+  rows
 }
 
 // Says which code replaces each cup's number, and records who was told.
@@ -119,6 +126,12 @@ pub fn Study.take_labeling_list(edit self, stamp: Stamp) -> LabelingList fails R
   claim if succeeds { @is_labeling_list(result.rows) }
 
   @apply(Event { stamp, action: :took_labeling_list })
+  LabelingList { rows: @labeling_rows() }
+}
+
+fn Study.labeling_rows(self) -> List<LabelingRow> {
+  claim @is_labeling_list(result)
+
   var rows = List<LabelingRow>()
   for seat, judge in @plan.judges {
     invariant rows.map(row => row.cup) == @layout.cup_numbers()[..seat * @layout.sheet_size]
@@ -137,7 +150,7 @@ pub fn Study.take_labeling_list(edit self, stamp: Stamp) -> LabelingList fails R
   rows.sort_by_int(row => row.cup)
   proof permutation_map(rows, unsorted, row => row.cup)
   proof permutation_sorted(rows.map(row => row.cup), @all_cups(), (a, b) => a < b)
-  LabelingList { rows }
+  rows
 }
 
 // Lets the person who signs take both lists, which together are the whole key.

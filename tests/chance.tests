@@ -48,7 +48,7 @@ test "a link is found if it shows in one study of five" {
   expect not are_linked(digits, List.filled_by(2000, n => n / 10 % 2))
 }
 
-test "no code, cup or other judge's sample hints at a serving's sample, or at a repeat" {
+test "no code, cup or other judge's row hints at a serving's sample or group, or at a repeat" {
   plan = Plan { samples: ["A", "B", "C", "D"], judges: ["Ann", "Bo"], repeats: 2 }
   var shown = Columns(), hidden = Columns(), groups = Columns(), names = Columns()
   for seed in 0..2000 {
@@ -65,6 +65,8 @@ test "no code, cup or other judge's sample hints at a serving's sample, or at a 
       note(edit shown, "the rank of code {at}", anns.count(other => other.code < row.code))
       note(edit shown, "cup {at}", cups[row.code] - 1)
       note(edit shown, "Bo's sample {at}", letter(rows[6 + at].sample))
+      note(edit shown, "Bo's group {at}", letter(rows[6 + at].group))
+      note(edit hidden, "group {at}", letter(row.group))
       note(edit hidden, "sample {at}", letter(row.sample))
       note(edit hidden, "repeat {at}", anns.count(other => other.group == row.group))
       note(edit groups, "group {at}", letter(row.group))
