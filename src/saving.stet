@@ -19,6 +19,14 @@ pub fn Study.save(self) -> Text {
 }
 
 pub fn Study.load(saved: [u8]) -> Study fails LoadError {
+  // No event is skipped, and the draw is the one that was saved.
+  claim if succeeds and Archive.decode(saved) returns stored {
+    result.log() == stored.log
+      and result.plan.samples == stored.samples
+      and result.plan.judges == stored.judges
+      and digest(result.layout.bytes()) == stored.layout_digest
+  }
+
   archive = Archive.decode(saved)
   var study = draw_again(archive) catch e { fail :impossible("{e}") }
 

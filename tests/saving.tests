@@ -1,7 +1,9 @@
 import blindlabels { Action, Alphabet, Event, KeyRow, Plan, Score, Stamp, Study }
 
 import ../src/archive { Archive }
-import ./helpers { force_open, random, signed, tea_plan, tea_study }
+import ../src/study { reply_to }
+import ./helpers { Design, force_open, random, signed, tea_plan, tea_study }
+import ./steps { Step }
 
 const first_release: [u8] = embed "first_release.json"
 
@@ -28,6 +30,27 @@ test "any name, time and score is kept" (name: Text, at: Moment, score: Score, e
   force_open(edit study, judge)
   force_open(edit loaded, judge)
   expect loaded.key() == study.key() and loaded.log() == study.log()
+}
+
+test "a study that's loaded partway goes on as if it had never been saved" (
+  design: Design,
+  before: List<Step>,
+  after: List<Step>,
+) {
+  var study = design.study()
+  for step in before {
+    for call in step.calls(study) { _ = reply_to(edit study, call) }
+  }
+
+  var loaded = Study.load(study.save())
+  for step in after {
+    for call in step.calls(study) {
+      expect reply_to(edit loaded, call) == reply_to(edit study, call)
+    }
+  }
+
+  expect loaded.key() == study.key() and loaded.log() == study.log()
+  expect loaded.take_filling_list(signed("Gus")) == study.take_filling_list(signed("Gus"))
 }
 
 test "a loaded study remembers who has which list" {
@@ -74,6 +97,16 @@ test "a study that would get another key is refused" {
   var archive = Archive.decode(first_release)
   archive.random[0] ^= 1
   expect Study.load(archive.encode()) fails :drawn_differently
+}
+
+test "a good checksum doesn't excuse a plan that can't be run, or a score for a strange code" {
+  var archive = Archive.decode(first_release)
+  archive.judges = ["Ann", "ANN"]
+  expect Study.load(archive.encode()) fails :impossible("ANN is listed twice")
+
+  archive = Archive.decode(first_release)
+  archive.log = [Event { stamp: signed("Bo"), action: :scored("Bo", "941", 1) }]
+  expect Study.load(archive.encode()) fails :impossible("941 is on another judge's sheet")
 }
 
 test "a stamp from a badly wrong clock doesn't make the study unreadable" {
