@@ -95,10 +95,7 @@ pub proof fn hidden_servings_change_no_key(a: Study, b: Study) {
 
   same_opened_servings(a, b, a.plan.judges.size)
   if a.key() returns x and b.key() returns y {
-    prove x.rows.size == y.rows.size
     prove every at in 0..x.rows.size { x.rows[at] == y.rows[at] } by {
-      prove x.rows.map(row => (row.judge, row.code))[at]
-        == y.rows.map(row => (row.judge, row.code))[at]
       utf8_back(x.rows[at].group, y.rows[at].group)
     }
   }
@@ -116,13 +113,7 @@ proof fn same_labels(a: Study, b: Study, x: [LabelingRow], y: [LabelingRow]) {
   require look_the_same(a, b) and a.is_labeling_list(x) and b.is_labeling_list(y)
   claim x == y
 
-  prove x.size == y.size
-  prove every at in 0..x.size { x[at] == y[at] } by {
-    prove x[at].cup == a.all_cups()[at] and y[at].cup == b.all_cups()[at]
-    prove a.is_true_label(x[at]) and b.is_true_label(y[at])
-    prove x[at].code == y[at].code
-    same_owner(a, b, x[at].code)
-  }
+  prove every at in 0..x.size { x[at] == y[at] } by { same_owner(a, b, x[at].code) }
 }
 
 proof fn same_opened_servings(a: Study, b: Study, judge_count: Int) {

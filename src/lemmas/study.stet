@@ -71,10 +71,8 @@ pub proof fn lists_serve_the_draw(
   if study.plan.judges.find(judge) is some(seat)
       and study.layout.codes_of(seat).find(code) is some(position) {
     cup = study.layout.cup_number(seat, position)
-    prove labeling[cup - 1].cup == cup and labeling[cup - 1].code == code
     prove study.is_true_label(labeling[cup - 1])
     prove study.layout.owner_of(code) == seat
-    prove labeling[cup - 1].judge == judge
     prove study.all_cups()[cup - 1] == cup
     permutation_has_same_items(filling.map(row => row.cup), study.all_cups())
     prove any fill in filling { fill.cup == cup }
