@@ -64,6 +64,7 @@ test "no code, cup or other judge's row hints at a serving's sample or group, or
 
       note(edit shown, "the rank of code {at}", anns.count(other => other.code < row.code))
       note(edit shown, "cup {at}", cups[row.code] - 1)
+      note(edit shown, "Bo's cup {at}", cups[rows[6 + at].code] - 1)
       note(edit shown, "Bo's sample {at}", letter(rows[6 + at].sample))
       note(edit shown, "Bo's group {at}", letter(rows[6 + at].group))
       note(edit hidden, "group {at}", letter(row.group))
