@@ -5,6 +5,7 @@
 - **Do anonymous groups wait for the lock too?** SPEC.md only says that identities do. Groups show which servings are repeats, so here they wait as well.
 - **Are groups the same for all judges?** Here they are, so that an analyst can compare judges while still blind. The price is that one judge's identities name the groups of every judge whose groups are open. Those judges have all finished scoring.
 - **May a judge go on scoring after an override?** Here they may not, since those scores wouldn't be blind.
+- **May a serving's place on the sheet hint that it's repeated?** Keeping twins apart makes the first and last servings likelier to have one. With three samples and one repeat, each end has a twin two times in three, and each middle serving one time in three. It says nothing of which sample that is. Here twins stay apart, since back to back they're easy to spot.
 
 ## Rules that must always hold
 1. One misread character, or two neighbors swapped, never turns a code into another code of the study, on the same sheet or on another judge's.

@@ -51,18 +51,36 @@ Sheets, lists and the key are plain records. They print as tables, and have `csv
 **The package keeps people blind, but can't bind the program that holds the study.** Whoever has the random bytes, a saved study or a copy of the value can open a key of their own, with no trace in yours. Names and times in stamps are taken on trust. The draw uses Stet's SHA-256, which no cryptographer has reviewed.
 
 ## What's proved
-These hold for every call that returns, and take the claims of Stet's own libraries as given.
+These hold for every call that returns, in a new study or a loaded one, and take the claims of Stet's own libraries as given. They're about the records that the calls return, and not how those are printed.
+
+**Codes**
 - Any two codes of a study, on one sheet or on two, differ in at least two positions, and swapping neighboring characters never turns one into the other.
-- With the same random bytes, changing the samples' names or their order changes no sheet.
-- The draw gives each judge every sample, and as many extra servings as the plan asks for.
-- The key has a row for a judge only if the log has their lock or override, and after it the opening of their groups. The row's `sample` is filled in only if the log also has the opening of their identities.
-- A judge's scores never change after their lock or override.
-- Taking a list is always logged, and a name that has taken both has signed an override.
-- No method changes the draw or removes anything from the log, and one that's refused changes nothing.
+- With the same random bytes, the sheets and the cups' numbers are the same whatever the samples are, and however many of the servings are repeats. Changing the alphabet or the codes' length changes nobody's servings. That the dice for the two are unrelated is only tested.
+
+**The key and the lists**
+- The key has a row for a judge only if the log has their lock or override, and after it the opening of their groups. It then has one row for each of their codes, in the sheet's order, with the last score that was logged.
+- Two rows share a group just when they share a sample. A row names its sample just when the judge's identities have been opened, which can only follow their groups.
+- Each list has every cup once. Following both puts the sample that the key names under each code, and no other.
+- Every judge gets every sample, by the lists and by the opened key, and as many extra servings as the plan asks for.
+- A stamp in a judge's name gets neither list, and a name that has taken both has signed an override.
+
+**What stays hidden**
+- Two studies with the same judges, alphabet, codes, cups and log give the same sheets, stages, unscored codes, labeling list and refusals after any series of calls, and their logs stay the same, whatever is under their codes. Their keys differ only if a group or a sample that has been opened does.
+- That leaves out the plan, the filling list's rows and a saved study, which are meant to name samples, and how long a call takes. It covers the methods that src/secrecy.stet lists, which are all the others today.
+
+**Calls and the log**
+- A score, a lock, an override or an opening is accepted just when it's signed, is for one of the judges and comes at the right stage. An override also needs a reason, and a score needs a code that, once read, is on that judge's sheet. Reading a typed code is only tested.
+- A lock without `allow_unscored` is accepted only when every code has a score, and a judge's scores never change after their lock or override.
+- Anyone but a judge who signs gets a list, unless they have the other one and no override.
+- A plan is accepted if it has samples and judges with distinct names, enough random bytes, and room for its codes. Working out that room is only tested.
+- Each score, lock, override, opening or list that's accepted adds just its own event to the log. No method changes the draw or removes anything from the log, and one that's refused changes nothing.
+- A study that loads has the saved samples, judges and whole log. That its draw has the saved digest is checked on every load.
+
+The laws that compare calls are in proved.stet and src/secrecy.stet. The rest are claims in src/study.stet and src/logbook.stet.
 
 ## What's only tested
 - That the draw ends, that it's fair, and that repeats are spread evenly and kept apart.
-- That the calls that should be accepted are, and that groups come before identities.
-- That the key has all the rows that were opened, with the right groups and samples, and agrees with the two lists. That judges are refused the lists.
-- Look-alikes, reading typed codes, consistency, printing, saving and loading.
+- That no digit, rank of a code, cup number or other judge's row hints at a serving's sample or at a repeat, and no group's letter at its sample. One test looks for such links in 2,000 studies of one plan.
+- Which refusal a call gets, look-alikes, reading typed codes, consistency and printing.
+- That a saved study loads, and goes on as if it had never been saved, and that a damaged one is refused.
 - Size: a study of 100,000 servings takes one to five seconds, from the draw to a reload.
