@@ -79,7 +79,7 @@ pub fn Layout.codes_of(self, judge: Size) -> [Text] {
 }
 
 pub fn Layout.cup_number(self, judge: Size, position: Size) -> Int {
-  proved require judge < @orders.size and position < @sheet_size
+  require judge < @orders.size and position < @sheet_size
   claim result == @cup_numbers()[judge * @sheet_size + position]
   claim @code_on(result) == @codes_of(judge)[position]
 

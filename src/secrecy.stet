@@ -61,21 +61,26 @@ spec fn look_the_same(a: Study, b: Study) -> Bool {
 // They give the same reply to any call, and then still look the same, so that goes for any series.
 pub fn hidden_servings_change_no_reply(edit a: Study, edit b: Study, call: Call) -> Bool
     fails nothing {
-  proved require look_the_same(a, b)
-  claim result and look_the_same(a, b)
+  // As a `proved require`, this would have every importer prove the package's claims again.
+  spec were_alike = look_the_same(old a, old b)
 
-  prove every judge: Text { a.logbook.stage(judge) == b.logbook.stage(judge) }
-  prove every code: Text { a.layout.owner_of(code) == b.layout.owner_of(code) } by {
-    same_owner(a, b, code)
-  }
+  claim if were_alike { result and look_the_same(a, b) }
 
-  prove if call is :lock(judge, _, _) and a.plan.judges.has(judge) {
+  proof if were_alike { same_lookups(a, b) }
+  prove if were_alike and call is :lock(judge, _, _) and a.plan.judges.has(judge) {
     a.unscored(judge) == b.unscored(judge)
   }
 
   x = reply_to(edit a, call)
   y = reply_to(edit b, call)
-  proof if x is :labels(of_a) and y is :labels(of_b) { same_labels(a, b, of_a.rows, of_b.rows) }
+  proof if were_alike and x is :labels(of_a) and y is :labels(of_b) {
+    same_labels(a, b, of_a.rows, of_b.rows)
+  }
+
+  // Taking the longest calls one at a time keeps the search short.
+  prove if were_alike and call is :score(_, _, _, _) { x == y }
+  prove if were_alike and call is :lock(_, _, _) { x == y }
+  prove if were_alike { x == y } by { cases call }
   x == y
 }
 
@@ -98,6 +103,14 @@ pub proof fn hidden_servings_change_no_key(a: Study, b: Study) {
     prove every at in 0..x.rows.size { x.rows[at] == y.rows[at] } by {
       utf8_back(x.rows[at].group, y.rows[at].group)
     }
+  }
+}
+
+proof fn same_lookups(a: Study, b: Study) {
+  require look_the_same(a, b)
+  claim every judge: Text { a.logbook.stage(judge) == b.logbook.stage(judge) }
+  claim every code: Text { a.layout.owner_of(code) == b.layout.owner_of(code) } by {
+    same_owner(a, b, code)
   }
 }
 
