@@ -80,7 +80,7 @@ pub fn hidden_servings_change_no_reply(edit a: Study, edit b: Study, call: Call)
   // Taking the longest calls one at a time keeps the search short.
   prove if were_alike and call is :score(_, _, _, _) { x == y }
   prove if were_alike and call is :lock(_, _, _) { x == y }
-  prove if were_alike { x == y } by { cases call }
+  prove if were_alike { x == y }
   x == y
 }
 
