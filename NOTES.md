@@ -23,9 +23,9 @@
 - Codes are random, so an alphabet with vowels may spell words.
 - An alphabet can't have spaces, invisible characters, combining marks, or one letter in both cases.
 - A typed code may be in either case and have spaces around it. A misread one is refused, and never corrected by a guess.
-- Names can't be blank. Two that differ only in case, outer spaces or how an accent was typed are the same name, in a plan and when a list is taken. A `judge` argument has to be spelled as in the plan.
+- A name or a reason needs at least one character that can be seen. Two names that differ only in case, in the kind or number of their spaces, in invisible characters or in how an accent was typed are the same name, in a plan and when a list is taken. A `judge` argument has to be spelled as in the plan.
 - A score has up to six decimal places, and is within a trillion of zero. The scale is the coordinator's business. A mean gap is rounded to six places, with halves going up.
 - Anyone who signs may enter a score, lock, override a lock or open the key. Each lock and opening happens once, and a second try is refused.
 - The log is in the order of the calls, even if the stamps' times aren't. It shows scores and codes, but no groups or samples.
 - In CSV, a ' goes before a cell that a spreadsheet would change or run, such as the code 036.
-- A saved study is refused if its content was changed at all, even by reformatting. Loading draws it again, so the draw has to stay the same in later releases.
+- A saved study is refused if its content was changed at all, even by reformatting. It's also refused, with the reason, if its names or its log break a rule above. Loading draws it again, so the draw has to stay the same in later releases.

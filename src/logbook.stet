@@ -1,8 +1,7 @@
 // The record of a study, and the rules on what may follow what. It knows nothing of the key.
 
-import unicode
-
 import ./event { Action, Event, Score }
+import ./reading { is_blank, name_key }
 import ./refusal { Refusal }
 
 // How far a judge has got. Scoring is closed by a lock or an override.
@@ -13,7 +12,7 @@ pub type Logbook {
   stages: Map<Text, Stage> = Map(),
   scores: Map<(Text, Text), Score> = Map(),  // By judge and code.
 
-  // Who has taken each list, and who may have both, by `unicode.name_key`.
+  // Who has taken each list, and who may have both, by `name_key`.
   fillers: Set<Text> = Set(),
   labelers: Set<Text> = Set(),
   excused: Set<Text> = Set(),
@@ -80,16 +79,16 @@ spec fn opens(action: Action, judge: Str) -> Bool {
   action is :opened_groups(name) | :opened_identities(name) and name == judge
 }
 
-// Here and below, `person` is the `unicode.name_key` of a stamp's name.
+// Here and below, `person` is the `name_key` of a stamp's name.
 pub spec fn did(log: [Event], person: Str, action: Action) -> Bool {
   any event in log {
-    event.action == action and unicode.name_key(event.stamp.by) == person
+    event.action == action and name_key(event.stamp.by) == person
   }
 }
 
 pub spec fn overrode_split(log: [Event], person: Str) -> Bool {
   any event in log {
-    event.action is :overrode_split(_) and unicode.name_key(event.stamp.by) == person
+    event.action is :overrode_split(_) and name_key(event.stamp.by) == person
   }
 }
 
@@ -117,7 +116,7 @@ pub fn Logbook.add(edit self, event: Event) fails Refusal {
   claim @keeps_closed_scores(old self)
   claim succeeds == (old self).allows(event)
 
-  person = unicode.name_key(event.stamp.by)
+  person = name_key(event.stamp.by)
   if person.is_empty() { fail :unsigned }
   match event.action {
     :took_filling_list => {
@@ -162,7 +161,7 @@ pub fn Logbook.add(edit self, event: Event) fails Refusal {
 }
 
 pub spec fn Logbook.allows(self, event: Event) -> Bool {
-  person = unicode.name_key(event.stamp.by)
+  person = name_key(event.stamp.by)
   not person.is_empty() and match event.action {
     :took_filling_list => not @labelers.has(person) or @excused.has(person)
     :took_labeling_list => not @fillers.has(person) or @excused.has(person)
@@ -186,5 +185,3 @@ pub spec fn Logbook.keeps_closed_scores(self, earlier: Logbook) -> Bool {
 fn Logbook.check_scoring(self, judge: Str) fails Refusal {
   if @stage(judge) != :scoring { fail :scoring_closed(judge) }
 }
-
-fn is_blank(text: Str) -> Bool { unicode.trim(text).is_empty() }

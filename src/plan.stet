@@ -1,9 +1,8 @@
 // What the coordinator asks for.
 
-import unicode
-
 import ./alphabet { Alphabet }
 import ./codes { shortest_length }
+import ./reading { name_key }
 
 // Shorter codes look like ranks or grades, which sway a judge.
 const usual_code_length = 3
@@ -86,8 +85,8 @@ pub spec fn can_be_run(plan: Plan) -> Bool {
 }
 
 pub spec fn are_good_names(names: [Text]) -> Bool {
-  (every name in names { not unicode.name_key(name).is_empty() }) and every i in 0..names.size {
-    every j in 0..i { unicode.name_key(names[i]) != unicode.name_key(names[j]) }
+  (every name in names { not name_key(name).is_empty() }) and every i in 0..names.size {
+    every j in 0..i { name_key(names[i]) != name_key(names[j]) }
   }
 }
 
@@ -97,7 +96,7 @@ fn check_names(names: [Text]) fails PlanError {
 
   var seen = Set<Text>()
   for name in names {
-    key = unicode.name_key(name)
+    key = name_key(name)
     if key.is_empty() { fail :blank_name }
     if not seen.add(key) { fail :repeated_name(name) }
   }

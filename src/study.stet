@@ -2,8 +2,6 @@
 
 part saving, secrecy, terms, lemmas/study
 
-import unicode
-
 import ./alphabet { Alphabet }
 import ./archive { Archive, LoadError, digest }
 import ./cups { FillingList, FillingRow, LabelingList, LabelingRow }
@@ -12,6 +10,7 @@ import ./key { Key, KeyRow, group_name, letters_differ, letters_for }
 import ./layout { Layout, sample_under_code }
 import ./logbook { Logbook, Stage, closes, did, last_score, overrode_split }
 import ./plan { Plan, PlanError, are_good_names, can_be_run, min_random_bytes, shape_of }
+import ./reading { is_blank, name_key }
 import ./refusal { Refusal }
 import ./sheet { Sheet }
 
@@ -275,10 +274,8 @@ fn Study.apply(edit self, event: Event) fails Refusal {
 fn Study.check_preparer(self, name: Str) fails Refusal {
   claim fails == is_among(name, @plan.judges)
 
-  person = unicode.name_key(name)
-  if @plan.judges.any(judge => unicode.name_key(judge) == person) {
-    fail :judge_cannot_prepare(name)
-  }
+  person = name_key(name)
+  if @plan.judges.any(judge => name_key(judge) == person) { fail :judge_cannot_prepare(name) }
 }
 
 fn Study.check_code(self, judge: Str, code: Str) fails Refusal {

@@ -2,9 +2,9 @@
 
 part of study
 
-spec fn is_signed(stamp: Stamp) -> Bool { not unicode.name_key(stamp.by).is_empty() }
+spec fn is_signed(stamp: Stamp) -> Bool { not name_key(stamp.by).is_empty() }
 
-spec fn is_given(reason: Str) -> Bool { not unicode.trim(reason).is_empty() }
+spec fn is_given(reason: Str) -> Bool { not is_blank(reason) }
 
 // This is one of the judges, and they've got just this far.
 spec fn Study.is_at(self, judge: Str, stage: Stage) -> Bool {
@@ -18,7 +18,7 @@ spec fn Study.is_helper(self, stamp: Stamp) -> Bool {
 
 // A helper signs, who hasn't taken the other list or else has overridden the split.
 spec fn Study.may_take_list(self, stamp: Stamp, other: Action) -> Bool {
-  person = unicode.name_key(stamp.by)
+  person = name_key(stamp.by)
   @is_helper(stamp) and (not did(@log(), person, other) or overrode_split(@log(), person))
 }
 
@@ -27,9 +27,9 @@ spec fn Study.logged(self, earlier: Study, stamp: Stamp, action: Action) -> Bool
   @log() == earlier.log() + [Event { stamp, action }]
 }
 
-// One of the names is this one, but for its case, its outer spaces or how an accent was typed.
+// One of the names is this one, as a person would read it.
 spec fn is_among(name: Str, names: [Text]) -> Bool {
-  any other in names { unicode.name_key(other) == unicode.name_key(name) }
+  any other in names { name_key(other) == name_key(name) }
 }
 
 // The log has the judge's lock or override, and an opening for all that the row shows.

@@ -1,0 +1,21 @@
+// Text as a person reads it. What's pasted or read from a file often has more in it than that.
+
+import unicode
+
+// Two names have the same key if they differ only in case, in the kind or number of their spaces,
+// in characters that can't be seen, or in how an accent was typed.
+pub fn name_key(name: Str) -> Text {
+  seen = name.char_list().filter(c => not is_unseen(c)).map(c => if is_gap(c) { ' ' } else { c })
+  unicode.name_key(unicode.words(Text.from_chars(seen)).join(" "))
+}
+
+pub fn is_blank(text: Str) -> Bool { not text.chars.any(leaves_ink) }
+
+pub fn leaves_ink(c: Char) -> Bool { not is_gap(c) and not is_unseen(c) }
+
+// Unicode counts the Braille cell with no dots as a symbol.
+fn is_gap(c: Char) -> Bool { c.is_space() or c == '\u{2800}' }
+
+fn is_unseen(c: Char) -> Bool {
+  unicode.is_default_ignorable(c) or (unicode.category(c) == :control and not c.is_space())
+}
