@@ -1,3 +1,5 @@
+import unicode
+
 import blindlabels { Alphabet, Plan, Stamp, Study }
 
 pub const random = "these stand in for random bytes"
@@ -44,4 +46,17 @@ pub fn force_open(edit study: Study, judge: Str) {
   study.override_lock(judge, "a test", signed("Dee"))
   study.open_groups(judge, signed("Dee"))
   study.open_identities(judge, signed("Dee"))
+}
+
+// The characters that have a property or are of a script, by Unicode's name for it.
+pub fn chars_with(property: Str) -> List<Char> {
+  ranges = unicode.property_ranges(property) else panic("Unicode has this property")
+  var chars = List<Char>()
+  for at in 0..ranges.size by 2 {
+    for code in ranges[at]..=ranges[at + 1] {
+      if Char.of(u32(code)) is some(c) { chars.push(c) }
+    }
+  }
+
+  chars
 }

@@ -1,10 +1,8 @@
 // Names are often pasted, or read from a file, and bring along characters that nobody can see.
 
-import unicode
-
 import blindlabels { Plan, Study }
 
-import ./helpers { random, signed, tea_plan, tea_study }
+import ./helpers { chars_with, random, signed, tea_plan, tea_study }
 
 test "a judge gets no list, even if the plan has their name with a file's byte-order mark" {
   var study = Study(Plan { ..tea_plan(), judges: ["\u{feff}Ann", "Bo"] }, random)
@@ -15,18 +13,6 @@ test "an override isn't recorded with a name or a reason that prints as nothing"
   var study = tea_study()
   expect study.override_lock("Ann", "absent", signed("\u{200e}")) fails :unsigned
   expect study.override_lock("Ann", "\u{200e}", signed("Dee")) fails :no_reason
-}
-
-fn chars_with(property: Str) -> List<Char> {
-  ranges = unicode.property_ranges(property) else panic("Unicode has this property")
-  var chars = List<Char>()
-  for at in 0..ranges.size by 2 {
-    for code in ranges[at]..=ranges[at + 1] {
-      if Char.of(u32(code)) is some(c) { chars.push(c) }
-    }
-  }
-
-  chars
 }
 
 // Each of these prints as a gap. The last is the Braille cell that has no dots.
