@@ -2,6 +2,8 @@
 
 import unicode
 
+import ./reading { leaves_ink }
+
 pub type Alphabet { pub readonly chars: List<Char> }
   claim @chars.size >= 2
   claim every i in 0..@chars.size {
@@ -13,6 +15,7 @@ pub type AlphabetError =
   | not_visible(Char)
   | repeated(Char)
   | look_alike(Char, Char)
+  | mixed_directions(Char, Char)
 
 AlphabetError is Shown {
   fn text(self) -> Text {
@@ -21,6 +24,7 @@ AlphabetError is Shown {
       :not_visible(c) => "U+{Int(c).hex(4).upper_ascii()} doesn't print as a character of its own"
       :repeated(c) => "{c} is in the alphabet twice, in the same case or another"
       :look_alike(a, b) => "{a} and {b} look alike, so leave one out or pass allow_look_alikes"
+      :mixed_directions(a, b) => "{a} and {b} could change places in print, so leave one kind out"
     }
   }
 }
@@ -53,16 +57,30 @@ const look_alikes: List<Text> = [
 
 // Makes an alphabet of the characters in `text`, which may be of any script.
 pub fn Alphabet.new(text: Str, allow_look_alikes: Bool = false) -> Alphabet fails AlphabetError {
-  var chars = List<Char>()
   for c in text.chars {
-    if not is_visible(c) { fail :not_visible(c) }
+    if not prints_by_itself(c) { fail :not_visible(c) }
+  }
 
-    // Codes are read in either case, so a and A would be one character.
-    if chars.has(c) or chars.any(other => is_same_letter(other, c)) { fail :repeated(c) }
-    if not allow_look_alikes and chars.first_where(other => look_alike(other, c)) is some(other) {
+  alphabet = restore_alphabet(text)
+  chars = alphabet.chars
+  for at, c in chars {
+    if not run_the_same_way(chars[0], c) { fail :mixed_directions(chars[0], c) }
+    if not allow_look_alikes
+        and chars[..at].first_where(other => look_alike(other, c)) is some(other) {
       fail :look_alike(other, c)
     }
+  }
 
+  alphabet
+}
+
+// Doesn't ask how the characters print. A saved study's codes are on the cups already, and refusing
+// them would only lose the key.
+pub fn restore_alphabet(text: Str) -> Alphabet fails AlphabetError {
+  var chars = List<Char>()
+  for c in text.chars {
+    // Codes are read in either case, so a and A would be one character.
+    if chars.has(c) or chars.any(other => is_same_letter(other, c)) { fail :repeated(c) }
     chars.push(c)
   }
 
@@ -81,9 +99,27 @@ pub fn Alphabet.normalize(self, typed: Str) -> Text {
   Text.from_chars(chars.map(c => @chars.first_where(own => is_same_letter(own, c)) else c))
 }
 
-fn is_visible(c: Char) -> Bool {
+fn prints_by_itself(c: Char) -> Bool {
   is_mark = unicode.category(c) is :nonspacing_mark | :spacing_mark | :enclosing_mark
-  unicode.is_printable(c) and not (is_mark or c.is_space() or unicode.is_default_ignorable(c))
+
+  // Half a flag, a skin tone or a part of a Hangul syllable merges with what's beside it.
+  merges = unicode.grapheme_count("{c}{c}") < 2
+  unicode.is_printable(c) and leaves_ink(c) and not (is_mark or merges)
+}
+
+// Text that runs both ways is reordered in print, where two codes could then look the same. Even a
+// right-to-left script's own digits and signs don't run as its letters do.
+fn run_the_same_way(a: Char, b: Char) -> Bool {
+  if is_of_right_to_left_script(a) != is_of_right_to_left_script(b) { return false }
+  not is_of_right_to_left_script(a)
+    or (unicode.is_letter(a) and unicode.is_letter(b))
+    or (unicode.is_digit(a) and unicode.is_digit(b) and unicode.script(a) == unicode.script(b))
+}
+
+// Unicode keeps the scripts that are written from right to left in these blocks.
+fn is_of_right_to_left_script(c: Char) -> Bool {
+  Int(c) is 0x590..=0x8ff | 0xfb1d..=0xfdff | 0xfe70..=0xfeff | 0x10800..=0x10fff
+    | 0x1e800..=0x1efff
 }
 
 fn is_same_letter(a: Char, b: Char) -> Bool { unicode.fold_char(a) == unicode.fold_char(b) }

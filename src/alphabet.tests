@@ -27,7 +27,10 @@ test "a typed code is trimmed and put in the alphabet's case, and nothing else i
 
 // With the first, the codes 4, he, dalet and he, dalet, 4 print the same, and can share a sheet.
 test "an alphabet is refused if its codes wouldn't print as they're spelled" {
-  expect Alphabet("2346789\u{5d0}\u{5d1}\u{5d2}\u{5d3}\u{5d4}") fails _
+  expect Alphabet("2346789\u{5d0}\u{5d1}\u{5d2}\u{5d3}\u{5d4}") fails :mixed_directions(
+    '2',
+    '\u{5d0}',
+  )
   expect Alphabet("\u{1f1e9}\u{1f1ea}") fails :not_visible(_)  // These two make one flag.
   expect Alphabet("\u{2800}\u{2801}") fails :not_visible(_)
 }

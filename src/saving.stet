@@ -44,7 +44,7 @@ fn draw_again(archive: Archive) -> Study {
     samples: archive.samples,
     judges: archive.judges,
     repeats: archive.repeats,
-    alphabet: Alphabet(archive.alphabet, allow_look_alikes: true),
+    alphabet: restore_alphabet(archive.alphabet),
     code_length: archive.code_length,
   }
 

@@ -2,7 +2,7 @@
 
 part saving, secrecy, terms, lemmas/study
 
-import ./alphabet { Alphabet }
+import ./alphabet { restore_alphabet }
 import ./archive { Archive, LoadError, digest }
 import ./cups { FillingList, FillingRow, LabelingList, LabelingRow }
 import ./event { Action, Event, Score, Stamp }

@@ -6,12 +6,19 @@ import ./helpers { Design, force_open, random, signed, tea_plan, tea_study }
 import ./steps { Step }
 
 const first_release: [u8] = embed "first_release.json"
+const lax_alphabet: [u8] = embed "lax_alphabet.json"
 
 test "a study that the first release saved still loads" {
   study = Study.load(first_release)
   expect study.key().rows[0]
     == KeyRow { judge: "Ann", code: "941", score: 7.5, group: "B", sample: "Assam" }
   expect study.log().size == 8 and study.stage("Bo") == :closed
+}
+
+test "a saved study loads even if a new one couldn't have its alphabet" {
+  study = Study.load(lax_alphabet)
+  expect Alphabet(Text.from_chars(study.plan.alphabet.chars), allow_look_alikes: true) fails _
+  expect study.sheet("Ann").codes.size == 3 and study.save() == lax_alphabet.trim().utf8()
 }
 
 test "any name, time and score is kept" (name: Text, at: Moment, score: Score, extra: [u8]) {
