@@ -34,3 +34,9 @@ test "an alphabet is refused if its codes wouldn't print as they're spelled" {
   expect Alphabet("\u{1f1e9}\u{1f1ea}") fails :not_visible(_)  // These two make one flag.
   expect Alphabet("\u{2800}\u{2801}") fails :not_visible(_)
 }
+
+test "small letters of two scripts, and wide forms, can be look-alikes too" {
+  expect Alphabet("a\u{430}") fails :look_alike('a', '\u{430}')
+  expect Alphabet("0123456789\u{43e}") fails :look_alike('0', '\u{43e}')
+  expect Alphabet("1\u{ff11}") fails :look_alike('1', '\u{ff11}')
+}
