@@ -49,3 +49,43 @@ test "the letters or the digits of one script make an alphabet" {
 
   expect is_accepted(Text.from_chars(chars_with("Assigned").filter(c => first <= c <= last)))
 }
+
+// Unicode's confusables (UTS 39, by ICU 72) among the digits and the letters of Latin-1, Greek and
+// Cyrillic, and the dotless i. They're written out here, and not taken from the package's table.
+const confusables = """
+  0OΟО 1IlΙІ 3З 6б AΑА BΒВ CС EΕЕ HΗН JЈ KΚК MΜМ NΝ PΡР SЅ TΤТ XΧХ YΥУ ZΖ
+  aαа bЬ cс eе iıιі jј oοσо pρр rг sѕ uυ vν xх yγу ßβ
+  ÁΆ ÈЀ ÉΈ ËЁ ÍΊ ÏΪЇ ÓΌ ÝΎ áά èѐ ëё íί ïϊї óό úύ üϋ
+  ΓГ ΛЛ ΠП ΦФ εє κк πп τт φф
+  """
+
+test "no two characters that Unicode calls confusable share an alphabet" {
+  for group in confusables.words() {
+    chars = group.char_list()
+    for at, a in chars {
+      for b in chars[..at] { expect Alphabet("{a}{b}") fails :look_alike(_, _) }
+    }
+  }
+}
+
+test "no character shares an alphabet with another form of itself" {
+  for c in chars_with("Assigned") {
+    plain = unicode.nfkc("{c}")
+    if plain != "{c}" and plain.char_count() == 1 { expect Alphabet("{c}{plain}") fails _ }
+  }
+}
+
+test "characters that are easy to tell apart need no permission" {
+  text = each(
+    "CFHJKMPRTX",
+    "34679ACEFHJKMNPRTWXY",
+    "AÅÄÆOÖØ",
+    "ΑΒΓΔΕΖΗΘΙΚΛΜΝΞΟΠΡΣΤΥΦΧΨΩ",
+    "АБВГДЕЁЖЗИЙКЛМНОПРСТУФХЦЧШЩЪЫЬЭЮЯ",
+    "абвгдеёжзийклмнопрстуфхцчшщъыьэюя",
+    "あいうえおかがきぎ",
+    "가나다라각",
+  )
+
+  expect Alphabet(text).chars == text.char_list()
+}
