@@ -22,7 +22,8 @@
 - A code's last character is a check character, so three digits hold 91 codes and four hold 909. A `code_length` that's too short is refused, with the shortest that would do.
 - Codes are random, so an alphabet with vowels may spell words.
 - An alphabet can't have spaces, invisible characters, characters that merge with their neighbors, or one letter in both cases. In a right-to-left script, such as Hebrew or Arabic, it has to be all letters or all digits, since a mix is reordered in print. A saved study keeps whatever alphabet it was drawn with.
-- A typed code may be in either case and have spaces around it. A misread one is refused, and never corrected by a guess.
+- Look-alikes are known among digits and Latin, Greek and Cyrillic letters, and between a character and its wide or styled forms. In other scripts, and among signs, the coordinator has to choose with care.
+- A typed code may be in either case, but for Turkish İ and ı, and have spaces around it. A misread one is refused, and never corrected by a guess.
 - A name or a reason needs at least one character that can be seen. Two names that differ only in case, in the kind or number of their spaces, in invisible characters or in how an accent was typed are the same name, in a plan and when a list is taken. A `judge` argument has to be spelled as in the plan.
 - A score has up to six decimal places, and is within a trillion of zero. The scale is the coordinator's business. A mean gap is rounded to six places, with halves going up.
 - Anyone who signs may enter a score, lock, override a lock or open the key. Each lock and opening happens once, and a second try is refused.

@@ -30,29 +30,41 @@ AlphabetError is Shown {
 }
 
 // Any two characters of one entry are easily mistaken for each other, in print or in handwriting.
-// The escapes are the Greek and Cyrillic capitals that have the shape of a Latin one or a digit.
+// The escapes are mostly Greek and Cyrillic letters, which would look like Latin ones here.
 const look_alikes: List<Text> = [
-  "0OoQD\u{39f}\u{41e}",
-  "1IilL|!\u{399}\u{406}",
+  "0OoQD\u{39f}\u{41e}\u{3bf}\u{3c3}\u{43e}",
+  "1IilL|!\u{399}\u{406}\u{131}\u{3b9}\u{456}",
   "2Zz\u{396}",
-  "3\u{417}",
-  "5Ss$\u{405}",
-  "6Gb",
+  "3\u{417}\u{437}",
+  "5Ss$\u{405}\u{455}",
+  "6Gb\u{431}",
   "8B\u{392}\u{412}",
   "9gq",
-  "UVuv",
+  "UVuv\u{3c5}\u{3bd}",
   "A\u{391}\u{410}",
-  "Cc\u{421}",
+  "a\u{3b1}\u{430}",
+  "b\u{42c}\u{44c}",
+  "Cc\u{421}\u{441}",
   "E\u{395}\u{415}",
+  "e\u{435}",
   "H\u{397}\u{41d}",
   "J\u{408}",
-  "Kk\u{39a}\u{41a}",
+  "j\u{458}",
+  "Kk\u{39a}\u{41a}\u{3ba}\u{43a}",
   "M\u{39c}\u{41c}",
   "N\u{39d}",
-  "Pp\u{3a1}\u{420}",
+  "Pp\u{3a1}\u{420}\u{3c1}\u{440}",
+  "r\u{433}",
   "T\u{3a4}\u{422}",
-  "Xx\u{3a7}\u{425}",
-  "Yy\u{3a5}\u{423}",
+  "Xx\u{3a7}\u{425}\u{3c7}\u{445}",
+  "Yy\u{3a5}\u{423}\u{3b3}\u{443}",
+  "\u{df}\u{3b2}",
+  "\u{393}\u{413}",
+  "\u{39b}\u{41b}",
+  "\u{3a0}\u{41f}\u{3c0}\u{43f}",
+  "\u{3a6}\u{424}\u{3c6}\u{444}",
+  "\u{3b5}\u{454}",
+  "\u{3c4}\u{442}",
 ]
 
 // Makes an alphabet of the characters in `text`, which may be of any script.
@@ -62,12 +74,15 @@ pub fn Alphabet.new(text: Str, allow_look_alikes: Bool = false) -> Alphabet fail
   }
 
   alphabet = restore_alphabet(text)
-  chars = alphabet.chars
-  for at, c in chars {
-    if not run_the_same_way(chars[0], c) { fail :mixed_directions(chars[0], c) }
-    if not allow_look_alikes
-        and chars[..at].first_where(other => look_alike(other, c)) is some(other) {
-      fail :look_alike(other, c)
+  first = alphabet.chars[0]
+  var seen = Map<Text, Char>()
+  for c in alphabet.chars {
+    if not run_the_same_way(first, c) { fail :mixed_directions(first, c) }
+    if allow_look_alikes { continue }
+
+    for shape in shapes_of(c) {
+      if seen.get(shape) is some(other) { fail :look_alike(other, c) }
+      seen[shape] = c
     }
   }
 
@@ -124,6 +139,11 @@ fn is_of_right_to_left_script(c: Char) -> Bool {
 
 fn is_same_letter(a: Char, b: Char) -> Bool { unicode.fold_char(a) == unicode.fold_char(b) }
 
-fn look_alike(a: Char, b: Char) -> Bool {
-  look_alikes.any(group => group.chars.has(a) and group.chars.has(b))
+// Two characters look alike if they share one of these. A wide or styled form has the shapes of the
+// plain one, and an accented letter has its base letter's, with the accent.
+fn shapes_of(c: Char) -> List<Text> {
+  plain = unicode.nfkd("{c}")
+  parts = plain.char_list()
+  accents = Text.from_chars(parts[1..])
+  [plain] + look_alikes.filter(entry => entry.chars.has(parts[0])).map(entry => "{entry}{accents}")
 }
