@@ -1,6 +1,6 @@
-import blindlabels { Key, KeyRow }
+import blindlabels { Key, KeyRow, Plan, Study }
 
-import ./helpers { signed, tea_study }
+import ./helpers { force_open, random, signed, tea_study }
 
 test "a sheet prints with room for each score" {
   sheet = tea_study().sheet("Bo")
@@ -50,4 +50,20 @@ test "a spreadsheet neither runs a name nor turns a code into a number" {
   }
 
   expect key.csv().lines()[1] == `"Ann","'1E5","-2.5","A","'=1+1"`
+}
+
+test "no table lets a spreadsheet turn a name into a date or a time" {
+  name = each("MAR12", "12 Mar", "May 2024", "Jan 2", "3 PM")
+  var study = Study(Plan { samples: [name], judges: [name], repeats: 0 }, random)
+  force_open(edit study, name)
+  tables = [
+    study.sheet(name).csv(),
+    study.take_filling_list(signed("Eve")).csv(),
+    study.take_labeling_list(signed("Fay")).csv(),
+    study.key().csv(),
+  ]
+
+  for text in tables {
+    expect text.contains(name) and text.count("'{name}") == text.count(name)
+  }
 }
