@@ -28,5 +28,5 @@
 - A score has up to six decimal places, and is within a trillion of zero. The scale is the coordinator's business. A mean gap is rounded to six places, with halves going up.
 - Anyone who signs may enter a score, lock, override a lock or open the key. Each lock and opening happens once, and a second try is refused.
 - The log is in the order of the calls, even if the stamps' times aren't. It shows scores and codes, but no groups or samples.
-- In CSV, a ' goes before a cell that a spreadsheet would change or run, such as the code 036.
+- In CSV, a ' goes before a name or a code that a spreadsheet might change or run. That's any with a digit, such as 036, MAR12 or Lot 4, unless it's a plain number. `score` doesn't take the ' off, so read a filled sheet with `csv.unescape_formula`.
 - A saved study is refused if its content was changed at all, even by reformatting. It's also refused, with the reason, if its names or its log break a rule above. Loading draws it again, so the draw has to stay the same in later releases.

@@ -18,7 +18,7 @@ pub fn FillingList.csv(self) -> Text { @printout().spreadsheet() }
 
 fn FillingList.printout(self) -> Printout {
   Printout {
-    columns: [("Sample", :words), ("Cup", :general)],
+    columns: [("Sample", :codes), ("Cup", :general)],
     rows: @rows.map(row => [row.sample, "{row.cup}"]),
   }
 }
@@ -31,7 +31,7 @@ pub fn LabelingList.csv(self) -> Text { @printout().spreadsheet() }
 
 fn LabelingList.printout(self) -> Printout {
   Printout {
-    columns: [("Cup", :general), ("Judge", :words), ("Code", :codes)],
+    columns: [("Cup", :general), ("Judge", :codes), ("Code", :codes)],
     rows: @rows.map(row => ["{row.cup}", row.judge, row.code]),
   }
 }

@@ -24,11 +24,11 @@ pub fn Key.csv(self) -> Text { @printout().spreadsheet() }
 fn Key.printout(self) -> Printout {
   Printout {
     columns: [
-      ("Judge", :words),
+      ("Judge", :codes),
       ("Code", :codes),
       ("Score", :general),
       ("Group", :words),
-      ("Sample", :words),
+      ("Sample", :codes),
     ],
     rows: @rows.map(row => {
       score = row.score.map(score_text) else ""

@@ -4,6 +4,7 @@ import csv
 import unicode
 
 // A column's title, and how to keep a spreadsheet from changing its cells, as from 012 to 12.
+// Names are :codes too, since :words would let a sample such as MAR12 become a date.
 pub type Column = (Text, csv.ColumnFormat)
 
 pub data Printout { columns: List<Column>, rows: List<List<Text>> }

@@ -13,7 +13,7 @@ pub fn Sheet.csv(self) -> Text { @printout(blank: "").spreadsheet() }
 
 fn Sheet.printout(self, blank: Str) -> Printout {
   Printout {
-    columns: [("Judge", :words), ("Order", :general), ("Code", :codes), ("Score", :general)],
+    columns: [("Judge", :codes), ("Order", :general), ("Code", :codes), ("Score", :general)],
     rows: List.filled_by(@codes.size, at => [@judge, "{at + 1}", @codes[at], blank]),
   }
 }
