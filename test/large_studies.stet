@@ -3,13 +3,14 @@
 import blindlabels { Plan, Stamp, Study }
 
 fn main() {
-  run(samples: 400, judges: 200, repeats: 100)
-  run(samples: 8, judges: 10_000, repeats: 2)
-  run(samples: 3, judges: 1, repeats: 100_000)
-  run(samples: 90_909, judges: 1, repeats: 0)  // This uses every code of six digits.
+  _ = run(samples: 400, judges: 200, repeats: 100)
+  _ = run(samples: 8, judges: 10_000, repeats: 2)
+  _ = run(samples: 3, judges: 1, repeats: 100_000)
+  _ = run(samples: 90_909, judges: 1, repeats: 0)  // This uses every code of six digits.
 }
 
-fn run(samples: Size, judges: Size, repeats: Size) {
+// Returns how long it took.
+pub fn run(samples: Size, judges: Size, repeats: Size) -> Duration {
   start = Clock.monotonic()
   stamp = Stamp { by: "Dee", at: Clock.now() }
   plan = Plan {
@@ -36,7 +37,7 @@ fn run(samples: Size, judges: Size, repeats: Size) {
 
   if key.consistency().size != judges { panic("a judge wasn't measured") }
   if Study.load(study.save()).key() != key { panic("the key changed when it was saved") }
-  Console.print(
-    "{samples} samples, {judges} judges, {repeats} repeats: {Clock.monotonic() - start}"
-  )
+  took = Clock.monotonic() - start
+  Console.print("{samples} samples, {judges} judges, {repeats} repeats: {took}")
+  took
 }
