@@ -1,11 +1,15 @@
-// Checks that a study's time grows in step with its size.
+// Checks that a study's time grows in step with each of its sizes.
 
 import ./large_studies { run }
 
 const small = 1000
 const growth = 32
 
-fn main() { check("judges", n => run(samples: 1, judges: n, repeats: 0)) }
+fn main() {
+  check("samples", n => run(samples: n, judges: 1, repeats: 0))
+  check("repeats", n => run(samples: 3, judges: 1, repeats: n))
+  check("judges", n => run(samples: 1, judges: n, repeats: 0))
+}
 
 // Work that grew with the square would take some 30 times longer than is due. This allows 4 times,
 // for a busy machine.
