@@ -14,7 +14,14 @@ import ./reading { is_blank, name_key }
 import ./refusal { Refusal }
 import ./sheet { Sheet }
 
-pub type Study { pub readonly plan: Plan, random: List<u8>, layout: Layout, logbook: Logbook }
+pub type Study {
+  pub readonly plan: Plan,
+  seats: Map<Text, Size>,  // A judge's seat is their position in the plan.
+  random: List<u8>,
+  layout: Layout,
+  logbook: Logbook,
+}
+  claim every judge: Text { @seats.get(judge) == @plan.judges.find(judge) }
   claim @layout.sample_count == @plan.samples.size and @layout.orders.size == @plan.judges.size
   claim @layout.sheet_size == @plan.samples.size + @plan.repeats
   claim are_good_names(@plan.samples) and are_good_names(@plan.judges)
@@ -45,7 +52,22 @@ pub fn Study.new(take plan: Plan, random: [u8]) -> Study fails PlanError {
 
   if random.size < min_random_bytes { fail :too_few_random_bytes }
   layout = Layout.draw(shape_of(plan), random)
-  Study { plan, random: copy random, layout, logbook: Logbook() }
+  seats = seats_of(plan.judges)
+  Study { plan, seats, random: copy random, layout, logbook: Logbook() }
+}
+
+fn seats_of(judges: [Text]) -> Map<Text, Size> {
+  proved require are_good_names(judges)
+  claim every judge: Text { result.get(judge) == judges.find(judge) }
+
+  var seats = Map<Text, Size>()
+  for seat, judge in judges {
+    invariant every name: Text { seats.get(name) == judges[..seat].find(name) }
+
+    seats[judge] = seat
+  }
+
+  seats
 }
 
 pub fn Study.sheet(self, judge: Str) -> Sheet fails Refusal {
@@ -288,7 +310,6 @@ fn Study.check_code(self, judge: Str, code: Str) fails Refusal {
   fail :another_judges_code(code)
 }
 
-// A judge's seat is their position in the plan.
 fn Study.seat_of(self, judge: Str) -> Size fails Refusal {
-  @plan.judges.find(judge) else fail :unknown_judge(judge)
+  @seats.get(judge) else fail :unknown_judge(judge)
 }
