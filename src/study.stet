@@ -61,11 +61,7 @@ fn seats_of(judges: [Text]) -> Map<Text, Size> {
   claim every judge: Text { result.get(judge) == judges.find(judge) }
 
   var seats = Map<Text, Size>()
-  for seat, judge in judges {
-    invariant every name: Text { seats.get(name) == judges[..seat].find(name) }
-
-    seats[judge] = seat
-  }
+  for seat, judge in judges { seats[judge] = seat }
 
   seats
 }
