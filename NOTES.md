@@ -5,7 +5,11 @@
 - **Do anonymous groups wait for the lock too?** SPEC.md only says that identities do. Groups show which servings are repeats, so here they wait as well.
 - **Are groups the same for all judges?** Here they are, so that an analyst can compare judges while still blind. The price is that one judge's identities name the groups of every judge whose groups are open. Those judges have all finished scoring.
 - **May a judge go on scoring after an override?** Here they may not, since those scores wouldn't be blind.
-- **May a serving's place on the sheet hint that it's repeated?** Keeping twins apart makes the first and last servings likelier to have one. With three samples and one repeat, each end has a twin two times in three, and each middle serving one time in three. It says nothing of which sample that is. Here twins stay apart, since back to back they're easy to spot.
+- **May a serving's place on the sheet hint that it's repeated?** Keeping twins apart makes the first and last servings likelier to have one. With three samples and one repeat, each end has a twin two times in three, and each middle serving one time in three. With three samples and three repeats, the first and fourth servings are twins about half the time, and neighbors never are. It says nothing of which sample that is. Here twins stay apart, since back to back they're easy to spot.
+- **Should the groups be anonymous to whoever filled the cups?** Repeats are drawn for each judge, so samples get different numbers of cups, and the filling list can be matched with the groups' sizes. With three samples, two repeats and ten judges, that names at least one group in every study, and all three in 55%. It takes every judge's groups, so scoring is over by then. A plan avoids it if `repeats` is a multiple of the number of samples. Balancing repeats across judges would narrow it, but change the draw.
+- **May samples be named A, B and C?** Here they may, though the groups have those names too, so sample B can be in group C, and someone could take a group for a sample. The alternative is to name the groups another way.
+- **May someone who has both lists enter scores?** They know the whole key, and here they may still enter or correct any open score. The log shows it. Refusing them would stop a coordinator who works alone from typing in the sheets.
+- **Must printed tables work with right-to-left names?** Where a screen lays lines out from left to right, a Hebrew or Arabic judge's name swaps places with the numbers after it, and pulls the 3 off a code such as 3AC. Stet's table printer removes the marks that would stop that. Here such studies should print from `csv()`.
 
 ## Rules that must always hold
 1. One misread character, or two neighbors swapped, never turns a code into another code of the study, on the same sheet or on another judge's.

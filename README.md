@@ -34,7 +34,7 @@ demo/main.stet is a whole tasting, with each judge's consistency and the log.
 | Call | What it does |
 |-|-|
 | `Plan { samples, judges, repeats, alphabet, code_length }` | Each judge gets every sample, and `repeats` more servings. By default a code is three digits, or more if the study needs them. |
-| `Alphabet("CFHJKMPRTX")` | Takes characters of any script. It refuses common look-alikes, such as 0 with O, unless you pass `allow_look_alikes: true`. |
+| `Alphabet("CFHJKMPRTX")` | Takes characters of any script. It refuses common look-alikes, such as 0 with O, unless you pass `allow_look_alikes: true`. It always refuses characters that would merge or change places in print, such as digits with Hebrew letters. |
 | `Study(plan, random)` | Draws a study from at least 16 random bytes. |
 | `sheet(judge)` | Returns the judge's codes, in the order to serve them. |
 | `take_filling_list(stamp)`, `take_labeling_list(stamp)` | Return each cup's sample, and each cup's code. A judge gets neither. To take both, first sign `override_split(reason, stamp)`. |
@@ -51,7 +51,7 @@ Sheets, lists and the key are plain records. They print as tables, and have `csv
 **The package keeps people blind, but can't bind the program that holds the study.** Whoever has the random bytes, a saved study or a copy of the value can open a key of their own, with no trace in yours. Names and times in stamps are taken on trust. The draw uses Stet's SHA-256, which no cryptographer has reviewed.
 
 ## What's proved
-These hold for every call that returns, in a new study or a loaded one, and take the claims of Stet's own libraries as given. They're about the records that the calls return, and not how those are printed.
+These hold for every call that returns, in a new study or a loaded one, and take the claims of Stet's own libraries as given. They're about the records that the calls return, and not how those are printed. Which spellings count as one name, and what counts as blank, is only tested.
 
 **Codes**
 - Any two codes of a study, on one sheet or on two, differ in at least two positions, and swapping neighboring characters never turns one into the other.
@@ -81,6 +81,7 @@ The laws that compare calls are in proved.stet and src/secrecy.stet. The rest ar
 ## What's only tested
 - That the draw ends, that it's fair, and that repeats are spread evenly and kept apart.
 - That no digit, rank of a code, cup number or other judge's row hints at a serving's sample or at a repeat, and no group's letter at its sample. One test looks for such links in 2,000 studies of one plan.
-- Which refusal a call gets, look-alikes, reading typed codes, consistency and printing.
+- That codes stay apart in print: an alphabet has no look-alikes, and no characters that merge or change places.
+- Which refusal a call gets, reading typed codes, consistency and printing.
 - That a saved study loads, and goes on as if it had never been saved, and that a damaged one is refused.
-- Size: a study of 100,000 servings takes one to five seconds, from the draw to a reload.
+- Size: a study of 100,000 servings takes one to five seconds, from the draw to a reload. Time grows in step with the samples and the judges, but a million repeats for one judge take minutes.
