@@ -8,6 +8,10 @@ import ./steps { Step }
 const first_release: [u8] = embed "first_release.json"
 const lax_alphabet: [u8] = embed "lax_alphabet.json"
 
+// One study of samples A, B and C, saved by a release that always named its groups from A.
+const abc_locked: [u8] = embed "abc_locked.json"
+const abc_opened: [u8] = embed "abc_opened.json"
+
 test "a study that the first release saved still loads" {
   study = Study.load(first_release)
   expect study.key().rows[0]
@@ -19,6 +23,15 @@ test "a saved study loads even if a new one couldn't have its alphabet" {
   study = Study.load(lax_alphabet)
   expect Alphabet(Text.from_chars(study.plan.alphabet.chars), allow_look_alikes: true) fails _
   expect study.sheet("Ann").codes.size == 3 and study.save() == lax_alphabet.trim().utf8()
+}
+
+test "a saved study keeps its groups' names, even if a new one couldn't have them" {
+  var study = Study.load(each(abc_locked, abc_opened))
+  for _ in 0..each(0..3) { study = Study.load(study.save()) }
+  if study.stage("Ann") == :closed { study.open_groups("Ann", signed("Dee")) }
+  expect study.key().rows.map(row => (row.code, row.group))
+    == [("992", "A"), ("925", "C"), ("247", "B"), ("343", "C")]
+  expect study.save() == abc_opened.trim().utf8()
 }
 
 test "any name, time and score is kept" (name: Text, at: Moment, score: Score, extra: [u8]) {
