@@ -7,7 +7,6 @@
 - **May a judge go on scoring after an override?** Here they may not, since those scores wouldn't be blind.
 - **May a serving's place on the sheet hint that it's repeated?** Keeping twins apart makes the first and last servings likelier to have one. With three samples and one repeat, each end has a twin two times in three, and each middle serving one time in three. With three samples and three repeats, the first and fourth servings are twins about half the time, and neighbors never are. It says nothing of which sample that is. Here twins stay apart, since back to back they're easy to spot.
 - **Should the groups be anonymous to whoever filled the cups?** Repeats are drawn for each judge, so samples get different numbers of cups, and the filling list can be matched with the groups' sizes. With three samples, two repeats and ten judges, that names at least one group in every study, and all three in 55%. It takes every judge's groups, so scoring is over by then. A plan avoids it if `repeats` is a multiple of the number of samples. Balancing repeats across judges would narrow it, but change the draw.
-- **May samples be named A, B and C?** Here they may, though the groups have those names too, so sample B can be in group C, and someone could take a group for a sample. The alternative is to name the groups another way.
 - **May someone who has both lists enter scores?** They know the whole key, and here they may still enter or correct any open score. The log shows it. Refusing them would stop a coordinator who works alone from typing in the sheets.
 - **Must printed tables work with right-to-left names?** Where a screen lays lines out from left to right, a Hebrew or Arabic judge's name swaps places with the numbers after it, and pulls the 3 off a code such as 3AC. Stet's table printer removes the marks that would stop that. Here such studies should print from `csv()`.
 
@@ -18,7 +17,9 @@
 4. Nobody is told which group or sample is under a judge's code until that judge's scores are locked or an override is on record.
 5. No score changes once the judge could have seen the key.
 6. Every score, lock, override and opening is on record, in order, and nothing leaves the record.
-7. A saved study comes back with the same key, scores and record, or not at all.
+7. A saved study comes back with the same key, group names included, and the same scores and record, or not at all.
+8. In a newly drawn study, no group has a name that is a sample's name, or a word in one.
+9. A group's name says nothing of which sample is in it.
 
 ## Other rules
 - Which samples are repeated is drawn for each judge. None is repeated again until all have been repeated as often.
@@ -33,4 +34,5 @@
 - Anyone who signs may enter a score, lock, override a lock or open the key. Each lock and opening happens once, and a second try is refused.
 - The log is in the order of the calls, even if the stamps' times aren't. It shows scores and codes, but no groups or samples.
 - In CSV, a ' goes before a name or a code that a spreadsheet might change or run. That's any with a digit, such as 036, MAR12 or Lot 4, unless it's a plain number. `score` doesn't take the ' off, so read a filled sheet with `csv.unescape_formula`.
-- A saved study is refused if its content was changed at all, even by reformatting. It's also refused, with the reason, if its names or its log break a rule above. Loading draws it again, so the draw has to stay the same in later releases.
+- A saved study is refused if its content was changed at all, even by reformatting. It's also refused, with the reason, if its samples' or judges' names or its log break a rule above. Loading draws it again, so the draw has to stay the same in later releases.
+- A study in which a group name was passed over is refused by a release that doesn't pass names over, since that would rename its groups.

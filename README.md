@@ -50,6 +50,13 @@ Sheets, lists and the key are plain records. They print as tables, and have `csv
 
 **The package keeps people blind, but can't bind the program that holds the study.** Whoever has the random bytes, a saved study or a copy of the value can open a key of their own, with no trace in yours. Names and times in stamps are taken on trust. The draw uses Stet's SHA-256, which no cryptographer has reviewed.
 
+## The groups' names
+Groups are named from the series A to Z, AA, AB and so on. A name is passed over if it's a word in any sample's name, and the groups take the first names that are left. So samples A, B and C are in groups D, E and F, in a random order. A word is a whole run of letters, of any script, with their accents, so a digit, a space or a sign ends one. Case and invisible characters make no difference. "Recipe a" and "Lot-A2" both rule out A, and "Assam" and "À" don't.
+
+- No rule can foresee every likeness. A sample that's named with a Cyrillic А, or a wide Ａ, doesn't rule out the Latin A.
+- The names that are missing show that some sample has those words, but not which group it's in.
+- A saved study keeps the group names that it had. If it was saved before this rule, a group may have another sample's name.
+
 ## What's proved
 These hold for every call that returns, in a new study or a loaded one, and take the claims of Stet's own libraries as given. They're about the records that the calls return, and not how those are printed. Which spellings count as one name, and what counts as blank, is only tested.
 

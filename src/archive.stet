@@ -14,11 +14,15 @@ pub data Archive {
   alphabet: Text,
   code_length: Size?,
   random: List<u8>,
+  passed_over: List<Text> = [],  // The names that no group was given.
   layout_digest: Text,
   log: List<Event>,
 }
 
-Archive is Json { is_saved = true }
+Archive is Json {
+  is_saved = true
+  omits_defaults = true
+}
 
 // The checksum catches damage. It's no signature, and anyone can work out a new one.
 data Envelope { checksum: Text, study: json.RawJson }

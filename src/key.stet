@@ -47,31 +47,3 @@ pub fn Key.consistency(self) -> List<Consistency> {
 
   judges.map((judge, groups) => measure(judge, groups.values()))
 }
-
-// Names the groups A to Z, then AA, AB and so on.
-pub fn group_name(number: Size) -> Text {
-  claim utf8_chars(result) == letters_for(number + 1)
-
-  var letters = List<Char>(), left = number + 1
-  while left > 0 {
-    invariant letters_for(left) + letters.map(c => Int(u32(c))) == letters_for(number + 1)
-
-    letters.insert(0, Char(u8('A' + (left - 1) % 26)))
-    left = (left - 1) / 26
-  }
-
-  Text.from_chars(letters)
-}
-
-pub spec fn letters_for(n: Int) -> [Int] {
-  if n <= 0 { [] } else { letters_for((n - 1) / 26) + [65 + (n - 1) % 26] }
-}
-
-pub proof fn letters_differ(a: Int, b: Int) {
-  require a >= 0 and b >= 0 and a != b
-  claim letters_for(a) != letters_for(b)
-
-  if a > 0 and b > 0 and (a - 1) / 26 != (b - 1) / 26 { letters_differ((a - 1) / 26, (b - 1) / 26) }
-}
-
-expect [0, 25, 26, 27, 701, 702].map(n => group_name(n)) == ["A", "Z", "AA", "AB", "ZZ", "AAA"]

@@ -11,7 +11,8 @@ pub fn Study.save(self) -> Text {
     alphabet: Text.from_chars(@plan.alphabet.chars),
     code_length: @plan.code_length,
     random: @random,
-    layout_digest: digest(@layout.bytes()),
+    passed_over: @group_names.passed_over,
+    layout_digest: @draw_digest(),
     log: @logbook.events,
   }
 
@@ -24,14 +25,14 @@ pub fn Study.load(saved: [u8]) -> Study fails LoadError {
     result.log() == stored.log
       and result.plan.samples == stored.samples
       and result.plan.judges == stored.judges
-      and digest(result.layout.bytes()) == stored.layout_digest
+      and result.draw_digest() == stored.layout_digest
   }
 
   archive = Archive.decode(saved)
   var study = draw_again(archive) catch e { fail :impossible("{e}") }
 
   // If a later release drew another way, its key would be wrong about the cups that were served.
-  if digest(study.layout.bytes()) != archive.layout_digest { fail :drawn_differently }
+  if study.draw_digest() != archive.layout_digest { fail :drawn_differently }
   for event in archive.log {
     study.apply(event) catch e { fail :impossible("{e}") }
   }
@@ -48,5 +49,14 @@ fn draw_again(archive: Archive) -> Study {
     code_length: archive.code_length,
   }
 
-  Study(plan, archive.random)
+  // Someone may have worked from the groups' names, so they stay whatever a new study's would be.
+  var study = Study(plan, archive.random)
+  study.group_names = GroupNames(archive.samples.size, archive.passed_over)
+  study
+}
+
+// This covers the names that were passed over, so a release that doesn't read those refuses the
+// study, and doesn't rename its groups. With none, it's the digest that such a release saves.
+fn Study.draw_digest(self) -> Text {
+  digest(concat([@layout.bytes(), @group_names.passed_over.join(",")]))
 }

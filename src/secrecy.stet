@@ -100,9 +100,7 @@ pub proof fn hidden_servings_change_no_key(a: Study, b: Study) {
 
   same_opened_servings(a, b, a.plan.judges.size)
   if a.key() returns x and b.key() returns y {
-    prove every at in 0..x.rows.size { x.rows[at] == y.rows[at] } by {
-      utf8_back(x.rows[at].group, y.rows[at].group)
-    }
+    prove every at in 0..x.rows.size { x.rows[at] == y.rows[at] }
   }
 }
 

@@ -6,11 +6,12 @@ import ./alphabet { restore_alphabet }
 import ./archive { Archive, LoadError, digest }
 import ./cups { FillingList, FillingRow, LabelingList, LabelingRow }
 import ./event { Action, Event, Score, Stamp }
-import ./key { Key, KeyRow, group_name, letters_differ, letters_for }
+import ./groups { GroupNames }
+import ./key { Key, KeyRow }
 import ./layout { Layout, sample_under_code }
 import ./logbook { Logbook, Stage, closes, did, last_score, overrode_split }
 import ./plan { Plan, PlanError, are_good_names, can_be_run, min_random_bytes, shape_of }
-import ./reading { is_blank, name_key }
+import ./reading { is_blank, name_key, words_of }
 import ./refusal { Refusal }
 import ./sheet { Sheet }
 
@@ -19,11 +20,13 @@ pub type Study {
   seats: Map<Text, Size>,  // A judge's seat is their position in the plan.
   random: List<u8>,
   layout: Layout,
+  group_names: GroupNames,
   logbook: Logbook,
 }
   claim every judge: Text { @seats.get(judge) == @plan.judges.find(judge) }
   claim @layout.sample_count == @plan.samples.size and @layout.orders.size == @plan.judges.size
   claim @layout.sheet_size == @plan.samples.size + @plan.repeats
+  claim @group_names.names.size == @plan.samples.size
   claim are_good_names(@plan.samples) and are_good_names(@plan.judges)
 
   // No list was ever given to a judge, even after an override.
@@ -37,6 +40,7 @@ pub type Study {
   claim every pub method {
     identical(@plan, old @plan)
       and identical(@layout, old @layout)
+      and identical(@group_names, old @group_names)
       and @log().size >= (old self).log().size
       and @log()[..(old self).log().size] == (old self).log()
       and @logbook.keeps_closed_scores(old @logbook)
@@ -52,8 +56,9 @@ pub fn Study.new(take plan: Plan, random: [u8]) -> Study fails PlanError {
 
   if random.size < min_random_bytes { fail :too_few_random_bytes }
   layout = Layout.draw(shape_of(plan), random)
+  group_names = GroupNames(plan.samples.size, plan.samples.flat_map(name => words_of(name)))
   seats = seats_of(plan.judges)
-  Study { plan, seats, random: copy random, layout, logbook: Logbook() }
+  Study { plan, seats, random: copy random, layout, group_names, logbook: Logbook() }
 }
 
 fn seats_of(judges: [Text]) -> Map<Text, Size> {
@@ -266,7 +271,7 @@ pub fn Study.key(self) -> Key {
         judge,
         code,
         score: @logbook.score(judge, code),
-        group: group_name(@layout.groups[sample]),
+        group: @group_names.names[@layout.groups[sample]],
         sample: if is_named { @plan.samples[sample] } else { none },
       })
     }

@@ -48,8 +48,8 @@ pub spec fn Study.sample_under(self, code: Str) -> Text? {
   @plan.samples.get(try @layout.sample_under(code))
 }
 
-spec fn Study.group_under(self, code: Str) -> [Int]? {
-  letters_for(1 + try @layout.groups.get(try @layout.sample_under(code)))
+spec fn Study.group_under(self, code: Str) -> Text? {
+  @group_names.names.get(try @layout.groups.get(try @layout.sample_under(code)))
 }
 
 // The judge and code of each serving whose group is open, for the first few judges.
@@ -69,7 +69,7 @@ spec fn Study.opened_servings(self, judge_count: Int) -> [(Text, Text)] {
 spec fn Study.is_true(self, row: KeyRow) -> Bool {
   @has_code(row.judge, row.code)
     and row.score == last_score(@log(), row.judge, row.code)
-    and @group_under(row.code) == utf8_chars(row.group)
+    and @group_under(row.code) == row.group
     and @sample_under(row.code) is some(sample)
     and row.sample == if @is_at(row.judge, :identities_open) { some(sample) } else { none }
 }

@@ -119,6 +119,13 @@ test "a study that would get another key is refused" {
   expect Study.load(archive.encode()) fails :drawn_differently
 }
 
+test "so is one whose groups would get other names" {
+  var archive = Archive.decode(Study(Plan { ..tea_plan(), samples: ["A", "B"] }, random).save())
+  expect archive.passed_over == ["A", "B"]
+  archive.passed_over.truncate(each(0..2))
+  expect Study.load(archive.encode()) fails :drawn_differently
+}
+
 test "a good checksum doesn't excuse a plan that can't be run, or a score for a strange code" {
   var archive = Archive.decode(first_release)
   archive.judges = ["Ann", "ANN"]

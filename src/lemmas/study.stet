@@ -5,13 +5,6 @@ part of study
 pub proof fn groups_follow_samples(study: Study, a: KeyRow, b: KeyRow) {
   require study.is_true(a) and study.is_true(b)
   claim (a.group == b.group) == (study.sample_under(a.code) == study.sample_under(b.code))
-
-  utf8_back(a.group, b.group)
-  if study.layout.sample_under(a.code) is some(i)
-      and study.layout.sample_under(b.code) is some(j)
-      and i != j {
-    letters_differ(1 + study.layout.groups[i], 1 + study.layout.groups[j])
-  }
 }
 
 pub proof fn opened_servings_of(study: Study, judge: Str, judge_count: Int) {
