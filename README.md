@@ -58,7 +58,7 @@ Groups are named from the series A to Z, AA, AB and so on. A name is passed over
 - A saved study keeps the group names that it had. If it was saved before this rule, a group may have another sample's name.
 
 ## What's proved
-These hold for every call that returns, in a new study or a loaded one, and take the claims of Stet's own libraries as given. They're about the records that the calls return, and not how those are printed. Which spellings count as one name, and what counts as blank, is only tested.
+These hold for every call that returns, in a new study or a loaded one, and take the claims of Stet's own libraries as given. They're about the records that the calls return, and not how those are printed. Which spellings count as one name, what counts as blank, and how a name is split into words are only tested.
 
 **Codes**
 - Any two codes of a study, on one sheet or on two, differ in at least two positions, and swapping neighboring characters never turns one into the other.
@@ -67,12 +67,14 @@ These hold for every call that returns, in a new study or a loaded one, and take
 **The key and the lists**
 - The key has a row for a judge only if the log has their lock or override, and after it the opening of their groups. It then has one row for each of their codes, in the sheet's order, with the last score that was logged.
 - Two rows share a group just when they share a sample. A row names its sample just when the judge's identities have been opened, which can only follow their groups.
+- In a newly drawn study, no group has a name that's a word in a sample's name, and no call renames a group.
+- With the same random bytes, each code of a new study is in the group of the same name, whichever order the plan lists its samples in.
 - Each list has every cup once. Following both puts the sample that the key names under each code, and no other.
 - Every judge gets every sample, by the lists and by the opened key, and as many extra servings as the plan asks for.
 - A stamp in a judge's name gets neither list, and a name that has taken both has signed an override.
 
 **What stays hidden**
-- Two studies with the same judges, alphabet, codes, cups and log give the same sheets, stages, unscored codes, labeling list and refusals after any series of calls, and their logs stay the same, whatever is under their codes. Their keys differ only if a group or a sample that has been opened does.
+- Two studies with the same judges, alphabet, codes, cups and log give the same sheets, stages, unscored codes, labeling list and refusals after any series of calls, and their logs stay the same, whatever is under their codes. Their keys differ only if the name of a group or a sample that has been opened does.
 - That leaves out the plan, the filling list's rows and a saved study, which are meant to name samples, and how long a call takes. It covers the methods that src/secrecy.stet lists, which are all the others today.
 
 **Calls and the log**
@@ -83,12 +85,12 @@ These hold for every call that returns, in a new study or a loaded one, and take
 - Each score, lock, override, opening or list that's accepted adds just its own event to the log. No method changes the draw or removes anything from the log, and one that's refused changes nothing.
 - A study that loads has the saved samples, judges and whole log. That its draw has the saved digest is checked on every load.
 
-The laws that compare calls are in proved.stet and src/secrecy.stet. The rest are claims in src/study.stet and src/logbook.stet.
+The laws that compare calls are in proved.stet and src/secrecy.stet. The rest are claims in src/study.stet, src/groups.stet, src/logbook.stet and src/saving.stet.
 
 ## What's only tested
 - That the draw ends, that it's fair, and that repeats are spread evenly and kept apart.
-- That no digit, rank of a code, cup number or other judge's row hints at a serving's sample or at a repeat, and no group's letter at its sample. One test looks for such links in 2,000 studies of one plan.
+- That no digit, rank of a code, cup number or other judge's row hints at a serving's sample or at a repeat, and no group's name at its sample. One test looks for such links in 2,000 studies of one plan.
 - That codes stay apart in print: an alphabet has no look-alikes, and no characters that merge or change places.
 - Which refusal a call gets, reading typed codes, consistency and printing.
-- That a saved study loads, and goes on as if it had never been saved, and that a damaged one is refused.
+- That a saved study loads with the group names that it had, and goes on as if it had never been saved, and that a damaged one is refused.
 - Size: a study of 100,000 servings takes one to five seconds, from the draw to a reload. Time grows in step with the samples and the judges, but a million repeats for one judge take minutes.

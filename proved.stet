@@ -3,6 +3,7 @@
 import ./src/alphabet { Alphabet }
 import ./src/codes { are_apart }
 import ./src/event { Stamp }
+import ./src/groups { names_ignore_the_order }
 import ./src/plan { Plan }
 import ./src/study {
   Study, codes_in_rows, groups_follow_samples, lists_serve, lists_serve_the_draw,
@@ -89,6 +90,18 @@ pub proof fn rows_share_a_group_just_when_they_share_a_sample(study: Study, i: S
   if study.key() returns key and key.rows.get(i) is some(a) and key.rows.get(j) is some(b) {
     groups_follow_samples(study, a, b)
   }
+}
+
+// If the samples trade places, each code stays in the group of the same name. So any group can hold
+// any sample, and the name doesn't say which.
+pub proof fn groups_ignore_identities(plan: Plan, samples: List<Text>, random: [u8], code: Str) {
+  require is_permutation(samples, plan.samples)
+  claim if Study.new(plan, random) returns a
+      and Study.new(Plan { ..plan, samples }, random) returns b {
+    a.group_under(code) == b.group_under(code)
+  }
+
+  names_ignore_the_order(plan.samples, samples)
 }
 
 pub proof fn the_key_gives_every_judge_every_sample(study: Study, judge: Str, sample: Str) {

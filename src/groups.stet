@@ -1,6 +1,6 @@
 // Names a study's anonymous groups, so that nobody takes a group for a sample.
 
-import ./reading { name_key }
+import ./reading { name_key, word_keys }
 
 pub type GroupNames {
   pub readonly names: List<Text>,        // The first group's name, then the second's, and so on.
@@ -8,13 +8,16 @@ pub type GroupNames {
 }
   claim @names.all_distinct(name => name)
 
-// Takes the first `count` names of the series that don't read as one of `words`.
-pub fn GroupNames.new(count: Size, words: [Text]) -> GroupNames {
+// Takes the first `count` names of the series that aren't a word in any of `others`.
+pub fn GroupNames.new(count: Size, others: [Text]) -> GroupNames {
   claim result.names.size == count
+  claim result.names == names_left(count + result.passed_over.size, others)
+  claim every name in result.names { not has_word(others, name_key(name)) }
 
-  taken = Set.of(words.map(word => name_key(word)))
+  taken = keys_of_words(others)
   var names = List<Text>(), passed_over = List<Text>()
   while names.size < count {
+    invariant names == names_left(names.size + passed_over.size, others)
     invariant names.all_distinct(name => name)
     invariant every name in names {
       any earlier in 0..names.size + passed_over.size {
@@ -32,6 +35,54 @@ pub fn GroupNames.new(count: Size, words: [Text]) -> GroupNames {
   }
 
   GroupNames { names, passed_over }
+}
+
+fn keys_of_words(others: [Text]) -> Set<Text> {
+  claim every key: Text { result.has(key) == has_word(others, key) }
+
+  var keys = Set<Text>()
+  for at, other in others {
+    invariant every key: Text { keys.has(key) == has_word(others[..at], key) }
+
+    keys.extend(word_keys(other))
+  }
+
+  keys
+}
+
+pub spec fn has_word(others: [Text], key: Str) -> Bool {
+  any other in others { word_keys(other).has(key) }
+}
+
+// The first `end` names of the series, but for those that are a word in any of `others`.
+spec fn names_left(end: Int, others: [Text]) -> [Text] {
+  if end <= 0 or end > 1 << 56 { return [] }
+  name = series_name(end - 1)
+  names_left(end - 1, others) + if has_word(others, name_key(name)) { [] } else { [name] }
+}
+
+pub proof fn names_ignore_the_order(a: [Text], b: [Text]) {
+  require is_permutation(a, b)
+  claim if GroupNames.new(a.size, a) returns x and GroupNames.new(b.size, b) returns y {
+    x.names == y.names
+  }
+
+  permutation_has_same_items(a, b)
+  if GroupNames.new(a.size, a) returns x and GroupNames.new(b.size, b) returns y {
+    same_start(a.size + x.passed_over.size, a, b.size + y.passed_over.size, b)
+    same_start(b.size + y.passed_over.size, b, a.size + x.passed_over.size, a)
+  }
+}
+
+// Going further along the series only adds names at the end.
+proof fn same_start(i: Int, a: [Text], j: Int, b: [Text]) {
+  require (every other in a { b.has(other) }) and (every other in b { a.has(other) })
+  claim if 0 <= i <= j <= 1 << 56 {
+    names_left(i, a).size <= names_left(j, b).size
+      and names_left(j, b)[..names_left(i, a).size] == names_left(i, a)
+  }
+
+  if 0 <= i <= j and j > 0 { same_start(min(i, j - 1), a, j - 1, b) }
 }
 
 // The series is A to Z, then AA, AB and so on.

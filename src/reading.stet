@@ -9,9 +9,11 @@ pub fn name_key(name: Str) -> Text {
   unicode.name_key(unicode.words(Text.from_chars(seen)).join(" "))
 }
 
+pub fn word_keys(name: Str) -> List<Text> { words_of(name).map(word => name_key(word)) }
+
 // A word is a whole run of letters, of any script, with their accents. Characters that can't be
 // seen are left out, and don't end one.
-pub fn words_of(name: Str) -> List<Text> {
+fn words_of(name: Str) -> List<Text> {
   var spaced = "", is_in_word = false
   for c in name.chars {
     if is_unseen(c) { continue }

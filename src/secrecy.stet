@@ -49,8 +49,8 @@ pub fn reply_to(edit study: Study, call: Call) -> Reply fails nothing {
   :done
 }
 
-// Two studies have the same judges, codes, cups and record. Their samples, repeats, orders and
-// groups may all differ.
+// Two studies have the same judges, codes, cups and record. Their samples, repeats, orders,
+// groups and groups' names may all differ.
 spec fn look_the_same(a: Study, b: Study) -> Bool {
   a.plan.judges == b.plan.judges
     and identical(a.plan.alphabet, b.plan.alphabet)

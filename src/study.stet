@@ -6,12 +6,12 @@ import ./alphabet { restore_alphabet }
 import ./archive { Archive, LoadError, digest }
 import ./cups { FillingList, FillingRow, LabelingList, LabelingRow }
 import ./event { Action, Event, Score, Stamp }
-import ./groups { GroupNames }
+import ./groups { GroupNames, has_word }
 import ./key { Key, KeyRow }
 import ./layout { Layout, sample_under_code }
 import ./logbook { Logbook, Stage, closes, did, last_score, overrode_split }
 import ./plan { Plan, PlanError, are_good_names, can_be_run, min_random_bytes, shape_of }
-import ./reading { is_blank, name_key, words_of }
+import ./reading { is_blank, name_key }
 import ./refusal { Refusal }
 import ./sheet { Sheet }
 
@@ -53,10 +53,13 @@ pub type Study {
 pub fn Study.new(take plan: Plan, random: [u8]) -> Study fails PlanError {
   claim succeeds == (random.size >= 16 and can_be_run(old plan))
   claim if succeeds { identical(result.plan, old plan) and result.log().is_empty() }
+  claim if succeeds {
+    every group in result.group_names.names { not has_word(result.plan.samples, name_key(group)) }
+  }
 
   if random.size < min_random_bytes { fail :too_few_random_bytes }
   layout = Layout.draw(shape_of(plan), random)
-  group_names = GroupNames(plan.samples.size, plan.samples.flat_map(name => words_of(name)))
+  group_names = GroupNames(plan.samples.size, plan.samples)
   seats = seats_of(plan.judges)
   Study { plan, seats, random: copy random, layout, group_names, logbook: Logbook() }
 }

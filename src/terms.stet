@@ -48,7 +48,7 @@ pub spec fn Study.sample_under(self, code: Str) -> Text? {
   @plan.samples.get(try @layout.sample_under(code))
 }
 
-spec fn Study.group_under(self, code: Str) -> Text? {
+pub spec fn Study.group_under(self, code: Str) -> Text? {
   @group_names.names.get(try @layout.groups.get(try @layout.sample_under(code)))
 }
 
