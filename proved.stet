@@ -6,8 +6,8 @@ import ./src/event { Stamp }
 import ./src/groups { names_ignore_the_order }
 import ./src/plan { Plan }
 import ./src/study {
-  Study, codes_in_rows, groups_follow_samples, lists_serve, lists_serve_the_draw,
-  opened_servings_of, sample_on_sheet, sheet_serves,
+  Study, codes_in_rows, lists_serve, lists_serve_the_draw, opened_servings_of, sample_on_sheet,
+  sheet_serves,
 }
 
 // Any two codes are apart, whether they're on one sheet or on two.
@@ -85,10 +85,6 @@ pub proof fn rows_share_a_group_just_when_they_share_a_sample(study: Study, i: S
   claim if study.key() returns key and key.rows.get(i) is some(a) and key.rows.get(j) is some(b) {
     (a.group == b.group) == (study.sample_under(a.code) == study.sample_under(b.code))
       and (a.sample is none or b.sample is none or (a.group == b.group) == (a.sample == b.sample))
-  }
-
-  if study.key() returns key and key.rows.get(i) is some(a) and key.rows.get(j) is some(b) {
-    groups_follow_samples(study, a, b)
   }
 }
 

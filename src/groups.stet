@@ -17,8 +17,6 @@ pub fn GroupNames.new(count: Size, others: [Text]) -> GroupNames {
   taken = keys_of_words(others)
   var names = List<Text>(), passed_over = List<Text>()
   while names.size < count {
-    invariant names == names_left(names.size + passed_over.size, others)
-    invariant names.all_distinct(name => name)
     invariant every name in names {
       any earlier in 0..names.size + passed_over.size {
         utf8_chars(name) == letters_for(earlier + 1)
@@ -41,11 +39,7 @@ fn keys_of_words(others: [Text]) -> Set<Text> {
   claim every key: Text { result.has(key) == has_word(others, key) }
 
   var keys = Set<Text>()
-  for at, other in others {
-    invariant every key: Text { keys.has(key) == has_word(others[..at], key) }
-
-    keys.extend(word_keys(other))
-  }
+  for other in others { keys.extend(word_keys(other)) }
 
   keys
 }
@@ -67,7 +61,6 @@ pub proof fn names_ignore_the_order(a: [Text], b: [Text]) {
     x.names == y.names
   }
 
-  permutation_has_same_items(a, b)
   if GroupNames.new(a.size, a) returns x and GroupNames.new(b.size, b) returns y {
     same_start(a.size + x.passed_over.size, a, b.size + y.passed_over.size, b)
     same_start(b.size + y.passed_over.size, b, a.size + x.passed_over.size, a)

@@ -2,11 +2,6 @@
 
 part of study
 
-pub proof fn groups_follow_samples(study: Study, a: KeyRow, b: KeyRow) {
-  require study.is_true(a) and study.is_true(b)
-  claim (a.group == b.group) == (study.sample_under(a.code) == study.sample_under(b.code))
-}
-
 pub proof fn opened_servings_of(study: Study, judge: Str, judge_count: Int) {
   require 0 <= judge_count <= study.plan.judges.size
   claim if study.plan.judges.find(judge) is some(seat) {
