@@ -93,4 +93,4 @@ The laws that compare calls are in proved.stet and src/secrecy.stet. The rest ar
 - That codes stay apart in print: an alphabet has no look-alikes, and no characters that merge or change places.
 - Which refusal a call gets, reading typed codes, consistency and printing.
 - That a saved study loads with the group names that it had, and goes on as if it had never been saved, and that a damaged one is refused.
-- Size: a study of 100,000 servings takes one to five seconds, from the draw to a reload. Time grows in step with the samples and the judges, but a million repeats for one judge take minutes.
+- Size: a study of 100,000 servings takes two to eight seconds, from the draw to a reload. Time grows in step with the samples and the judges, but a million repeats for one judge take minutes.

@@ -14,7 +14,8 @@ pub fn run(samples: Size, judges: Size, repeats: Size) -> Duration {
   start = Clock.monotonic()
   stamp = Stamp { by: "Dee", at: Clock.now() }
   plan = Plan {
-    samples: List.filled_by(samples, n => "Sample {n}"),
+    // In base 36, many of the numbers are words that the groups have to pass over.
+    samples: List.filled_by(samples, n => "Sample {n.to_radix(36)}"),
     judges: List.filled_by(judges, n => "Judge {n}"),
     repeats,
   }
