@@ -1,14 +1,7 @@
 # Notes
 
 ## Open questions
-- **Who puts the codes on the cups?** Someone has to before any score exists, but SPEC.md reveals identities only after a lock or an override. So the job is split between two lists: one says which sample goes in each numbered cup, and the other which code replaces each number. Together they are the whole key, so one person gets both only after a recorded override, and a judge gets neither.
-- **Do anonymous groups wait for the lock too?** SPEC.md only says that identities do. Groups show which servings are repeats, so here they wait as well.
-- **Are groups the same for all judges?** Here they are, so that an analyst can compare judges while still blind. The price is that one judge's identities name the groups of every judge whose groups are open. Those judges have all finished scoring.
-- **May a judge go on scoring after an override?** Here they may not, since those scores wouldn't be blind.
-- **May a serving's place on the sheet hint that it's repeated?** Keeping twins apart makes the first and last servings likelier to have one. With three samples and one repeat, each end has a twin two times in three, and each middle serving one time in three. With three samples and three repeats, the first and fourth servings are twins about half the time, and neighbors never are. It says nothing of which sample that is. Here twins stay apart, since back to back they're easy to spot.
-- **Should the groups be anonymous to whoever filled the cups?** Repeats are drawn for each judge, so samples get different numbers of cups, and the filling list can be matched with the groups' sizes. With three samples, two repeats and ten judges, that names at least one group in every study, and all three in 55%. It takes every judge's groups, so scoring is over by then. A plan avoids it if `repeats` is a multiple of the number of samples. Balancing repeats across judges would narrow it, but change the draw.
-- **May someone who has both lists enter scores?** They know the whole key, and here they may still enter or correct any open score. The log shows it. Refusing them would stop a coordinator who works alone from typing in the sheets.
-- **Must printed tables work with right-to-left names?** Where a screen lays lines out from left to right, a Hebrew or Arabic judge's name swaps places with the numbers after it, and pulls the 3 off a code such as 3AC. Stet's table printer removes the marks that would stop that. Here such studies should print from `csv()`.
+None.
 
 ## Rules that must always hold
 1. One misread character, or two neighbors swapped, never turns a code into another code of the study, on the same sheet or on another judge's.
@@ -22,8 +15,13 @@
 9. A group's name says nothing of which sample is in it.
 
 ## Other rules
+- The cups are prepared from two lists. One says which sample goes in each numbered cup, and the other which code replaces each number. Together they're the whole key, so one person gets both only after a recorded override, and a judge gets neither.
+- Groups wait for a judge's lock or override, as identities do. They're shared by all judges, so one judge's identities name the groups of every judge whose groups are open.
+- An override ends a judge's scoring.
 - Which samples are repeated is drawn for each judge. None is repeated again until all have been repeated as often.
 - With three or more samples, none is served twice in a row. With two the order is free, since taking turns would give the repeats away.
+- Keeping twins apart hints at which servings are repeats, though not at their sample. With three samples and one repeat, each end of the sheet has a twin two times in three.
+- Whoever filled the cups may be able to name groups by their sizes, once every judge's groups are open. A plan avoids that if `repeats` is a multiple of the number of samples.
 - A code's last character is a check character, so three digits hold 91 codes and four hold 909. A `code_length` that's too short is refused, with the shortest that would do.
 - Codes are random, so an alphabet with vowels may spell words.
 - An alphabet can't have spaces, invisible characters, characters that merge with their neighbors, or one letter in both cases. In a right-to-left script, such as Hebrew or Arabic, it has to be all letters or all digits, since a mix is reordered in print. A saved study keeps whatever alphabet it was drawn with.
@@ -31,8 +29,9 @@
 - A typed code may be in either case, but for Turkish İ and ı, and have spaces around it. A misread one is refused, and never corrected by a guess.
 - A name or a reason needs at least one character that can be seen. Two names that differ only in case, in the kind or number of their spaces, in invisible characters or in how an accent was typed are the same name, in a plan and when a list is taken. A `judge` argument has to be spelled as in the plan.
 - A score has up to six decimal places, and is within a trillion of zero. The scale is the coordinator's business. A mean gap is rounded to six places, with halves going up.
-- Anyone who signs may enter a score, lock, override a lock or open the key. Each lock and opening happens once, and a second try is refused.
+- Anyone who signs may enter a score, lock, override a lock or open the key. So someone with both lists may enter scores, and a judge may override another judge's lock. The log shows both. Each lock and opening happens once, and a second try is refused.
 - The log is in the order of the calls, even if the stamps' times aren't. It shows scores and codes, but no groups or samples.
+- A study with right-to-left names prints from `csv()`, since in a printed table such a name can swap places with the numbers after it.
 - In CSV, a ' goes before a name or a code that a spreadsheet might change or run. That's any with a digit, such as 036, MAR12 or Lot 4, unless it's a plain number. `score` doesn't take the ' off, so read a filled sheet with `csv.unescape_formula`.
 - A saved study is refused if its content was changed at all, even by reformatting. It's also refused, with the reason, if its samples' or judges' names or its log break a rule above. Loading draws it again, so the draw has to stay the same in later releases.
 - A study in which a group name was passed over is refused by a release that doesn't pass names over, since that would rename its groups.

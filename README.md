@@ -46,7 +46,7 @@ demo/main.stet is a whole tasting, with each judge's consistency and the log.
 | `log()` | Returns who did what, and when. |
 | `save()`, `Study.load(saved)` | Write the study as JSON, and read it back. |
 
-Sheets, lists and the key are plain records. They print as tables, and have `csv()` for a spreadsheet.
+Sheets, lists and the key are plain records. They print as tables, and have `csv()` for a spreadsheet. If a study has right-to-left names, such as Hebrew or Arabic ones, print it from `csv()`. In a table, such a name can swap places with the numbers after it, and pull the 3 off a code such as 3AC.
 
 **The package keeps people blind, but can't bind the program that holds the study.** Whoever has the random bytes, a saved study or a copy of the value can open a key of their own, with no trace in yours. Names and times in stamps are taken on trust. The draw uses Stet's SHA-256, which no cryptographer has reviewed.
 
