@@ -1,7 +1,7 @@
 # Notes
 
 ## Open questions
-None.
+1. Should a balanced study refuse `override_split` while a judge can still score? Rule 11 says that nobody is told any sample before then, but the cups have to be filled and labeled first. So the rule is taken to be about the key, and the two lists are given as in any study. Someone who signs that override and takes both can work out every order. Refusing it would keep a coordinator who works alone from using balance.
 
 ## Rules that must always hold
 1. One misread character, or two neighbors swapped, never turns a code into another code of the study, on the same sheet or on another judge's.
@@ -10,18 +10,24 @@ None.
 4. Nobody is told which group or sample is under a judge's code until that judge's scores are locked or an override is on record.
 5. No score changes once the judge could have seen the key.
 6. Every score, lock, override and opening is on record, in order, and nothing leaves the record.
-7. A saved study comes back with the same key, group names included, and the same scores and record, or not at all.
+7. A saved study comes back with the same key, group names included, and the same scores and record, or not at all. A balanced one comes back balanced, with the same wait.
 8. In a newly drawn study, no group has a name that is a sample's name, or a word in one.
 9. A group's name says nothing of which sample is in it.
+10. In a balanced study, no sample is served at any position, or in all, more than once more than another.
+11. In a balanced study, nobody is told any group or sample while any judge can still score. The lists for preparing the cups are the exception: see the open question.
 
 ## Other rules
 - The cups are prepared from two lists. One says which sample goes in each numbered cup, and the other which code replaces each number. Together they're the whole key, so one person gets both only after a recorded override, and a judge gets neither.
 - Groups wait for a judge's lock or override, as identities do. They're shared by all judges, so one judge's identities name the groups of every judge whose groups are open.
+- In a balanced study, nobody's groups open until every judge has a lock or an override. An opening that's refused only for that names the judges who are still scoring, in the plan's order. One that any study would refuse gets the same refusal as there.
 - An override ends a judge's scoring.
+- In a balanced study with no repeats, the counts of each sample coming straight before each other one differ by one at most, or by two with an odd number of samples. They're equal if the judges are a multiple of the samples, or with an odd number, of twice the samples.
+- Taken alone, a judge's order and the places of their twins are as hard to guess with balance as without. Which judge gets which order is drawn. The same random bytes give the same sheets and labeling list either way.
+- The table of positions is made from the key's rows alone, and counts unscored servings. A serving's position is its place among its judge's rows. The groups are in the order A to Z, AA, AB and so on, and one is named if any of its rows is.
 - Which samples are repeated is drawn for each judge. None is repeated again until all have been repeated as often.
 - With three or more samples, none is served twice in a row. With two the order is free, since taking turns would give the repeats away.
 - Keeping twins apart hints at which servings are repeats, though not at their sample. With three samples and one repeat, each end of the sheet has a twin two times in three.
-- Whoever filled the cups may be able to name groups by their sizes, once every judge's groups are open. A plan avoids that if `repeats` is a multiple of the number of samples.
+- Whoever filled the cups may be able to name groups by their sizes, once every judge's groups are open. A plan avoids that if `repeats` is a multiple of the number of samples. A balanced one also does if `repeats` times the number of judges is.
 - A code's last character is a check character, so three digits hold 91 codes and four hold 909. A `code_length` that's too short is refused, with the shortest that would do.
 - Codes are random, so an alphabet with vowels may spell words.
 - An alphabet can't have spaces, invisible characters, characters that merge with their neighbors, or one letter in both cases. In a right-to-left script, such as Hebrew or Arabic, it has to be all letters or all digits, since a mix is reordered in print. A saved study keeps whatever alphabet it was drawn with.
@@ -34,4 +40,4 @@ None.
 - A study with right-to-left names prints from `csv()`, since in a printed table such a name can swap places with the numbers after it.
 - In CSV, a ' goes before a name or a code that a spreadsheet might change or run. That's any with a digit, such as 036, MAR12 or Lot 4, unless it's a plain number. `score` doesn't take the ' off, so read a filled sheet with `csv.unescape_formula`.
 - A saved study is refused if its content was changed at all, even by reformatting. It's also refused, with the reason, if its samples' or judges' names or its log break a rule above. Loading draws it again, so the draw has to stay the same in later releases.
-- A study in which a group name was passed over is refused by a release that doesn't pass names over, since that would rename its groups.
+- A study in which a group name was passed over is refused by a release that doesn't pass names over, since that would rename its groups. So is a balanced study by a release that has no balance, since that would open it early.
