@@ -43,10 +43,11 @@ demo/main.stet is a whole tasting, with each judge's consistency and the log.
 | `override_lock(judge, reason, stamp)` | Stands in for the lock, and also ends the judge's scoring. |
 | `open_groups(judge, stamp)`, then `open_identities(judge, stamp)` | Open the judge's rows of the key. `stage(judge)` says how far they've got. |
 | `key()` | Returns the rows that are open. Its `consistency()` gives each judge's mean and widest gap between two scores for one sample. |
+| `key().positions()` | Returns the table of positions, for a report: each group in the key, its sample if any row names it, its opened servings at each position, and their total. |
 | `log()` | Returns who did what, and when. |
 | `save()`, `Study.load(saved)` | Write the study as JSON, and read it back. |
 
-Sheets, lists and the key are plain records. They print as tables, and have `csv()` for a spreadsheet. If a study has right-to-left names, such as Hebrew or Arabic ones, print it from `csv()`. In a table, such a name can swap places with the numbers after it, and pull the 3 off a code such as 3AC.
+Sheets, lists, the key and the table of positions are plain records. They print as tables, and have `csv()` for a spreadsheet. If a study has right-to-left names, such as Hebrew or Arabic ones, print it from `csv()`. In a table, such a name can swap places with the numbers after it, and pull the 3 off a code such as 3AC.
 
 **The package keeps people blind, but can't bind the program that holds the study.** Whoever has the random bytes, a saved study or a copy of the value can open a key of their own, with no trace in yours. Names and times in stamps are taken on trust. The draw uses Stet's SHA-256, which no cryptographer has reviewed.
 

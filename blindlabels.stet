@@ -11,6 +11,7 @@ import ./src/event
 import ./src/key
 import ./src/logbook
 import ./src/plan
+import ./src/positions
 import ./src/refusal
 import ./src/sheet
 import ./src/study
@@ -36,3 +37,5 @@ pub type Key = key.Key
 pub type KeyRow = key.KeyRow
 pub type Consistency = consistency.Consistency
 pub type Gap = consistency.Gap
+pub type PositionTable = positions.PositionTable
+pub type PositionRow = positions.PositionRow

@@ -2,6 +2,7 @@
 
 import ./consistency { Consistency, measure }
 import ./event { Score, score_text }
+import ./positions { PositionRow, PositionTable }
 import ./printout { Printout }
 
 // The rows are in the plan's order of judges, and then in the order of serving.
@@ -46,4 +47,28 @@ pub fn Key.consistency(self) -> List<Consistency> {
   }
 
   judges.map((judge, groups) => measure(judge, groups.values()))
+}
+
+// Counts each group's servings at each position, whether they were scored or not.
+pub fn Key.positions(self) -> PositionTable {
+  var sheets = Map<Text, List<Text>>(), samples = Map<Text, Text>()
+  for row in @rows {
+    sheets.get_or_insert(row.judge, []).push(row.group)
+    if row.sample is some(sample) { samples[row.group] = sample }
+  }
+
+  sheet_size = sheets.map((_, groups) => groups.size).max() else 0
+  var counts_of = Map<Text, List<Int>>()
+  for _, groups in sheets {
+    for position, group in groups {
+      counts_of.get_or_insert_by(group, () => List.filled(sheet_size, 0))[position] += 1
+    }
+  }
+
+  var rows = counts_of.map((group, counts) => {
+    PositionRow { group, sample: samples.get(group), counts, total: counts.sum() }
+  })
+
+  rows.sort_by(row => (row.group.size, row.group[..]))
+  PositionTable { rows }
 }

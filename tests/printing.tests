@@ -44,6 +44,29 @@ test "the key prints as far as it's open, and the log has one line for each even
   ]
 }
 
+test "the table of positions prints as far as the key is open" {
+  var study = tea_study()
+  expect "{study.key().positions()}".lines() == ["Group  Sample  Total"]
+  expect study.key().positions().csv() == "\u{feff}Group,Sample,Total\r\n"
+
+  study.override_lock("Ann", "absent", signed("Dee"))
+  study.open_groups("Ann", signed("Dee"))
+  expect "{study.key().positions()}".lines() == [
+    "Group  Sample  1  2  3  4  5  Total",
+    "A              0  1  0  0  0  1",
+    "B              1  0  0  1  0  2",
+    "C              0  0  1  0  1  2",
+  ]
+
+  study.open_identities("Ann", signed("Dee"))
+  expect study.key().positions().csv().lines() == [
+    "Group,Sample,1,2,3,4,5,Total",
+    "A,Keemun,0,1,0,0,0,1",
+    "B,Assam,1,0,0,1,0,2",
+    "C,Ceylon,0,0,1,0,1,2",
+  ]
+}
+
 test "a spreadsheet neither runs a name nor turns a code into a number" {
   key = Key {
     rows: [KeyRow { judge: "Ann", code: "1E5", score: -2.5, group: "A", sample: "=1+1" }],
@@ -61,6 +84,7 @@ test "no table lets a spreadsheet turn a name into a date or a time" {
     study.take_filling_list(signed("Eve")).csv(),
     study.take_labeling_list(signed("Fay")).csv(),
     study.key().csv(),
+    study.key().positions().csv(),
   ]
 
   for text in tables {
