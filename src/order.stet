@@ -8,8 +8,19 @@ pub fn draw_order(sample_count: Size, repeats: Size, edit dice: Dice) -> List<In
   require sample_count >= 1
   claim result.size == sample_count + repeats and serves_all(result, sample_count)
 
-  var order = dice.permutation(sample_count)
+  order = dice.permutation(sample_count)
   turns = dice.permutation(sample_count)
+  with_repeats(order, turns, repeats, edit dice)
+}
+
+// Slips the repeats in at random places. The samples take turns to be repeated, as `turns` lists.
+pub fn with_repeats(
+  take order: List<Int>,
+  turns: [Int],
+  repeats: Size,
+  edit dice: Dice,
+) -> List<Int> {
+  sample_count = turns.size
   for done in 0..repeats {
     sample = turns[done % sample_count]
     var gap = dice.below(order.size + 1)
