@@ -20,17 +20,29 @@ pub fn draw_balanced_orders(
   var orders = List<List<Int>>()
   while orders.size < judge_count {
     ring = dice.permutation(sample_count)
-    pattern = draw_pattern(sample_count, repeats, edit dice)
-    orders.append(square(pattern, ring, min(sample_count, judge_count - orders.size)))
+    for pattern in draw_patterns(sample_count, repeats, edit dice) {
+      orders.append(square(pattern, ring, min(sample_count, judge_count - orders.size)))
+    }
   }
 
   dice.permutation(judge_count).map(at => orders[at])
 }
 
-// The places are repeated in turn, so those that get one more serving than the rest are adjacent.
-fn draw_pattern(sample_count: Size, repeats: Size, edit dice: Dice) -> List<Int> {
+// Returns the patterns to use with one ring.
+fn draw_patterns(sample_count: Size, repeats: Size, edit dice: Dice) -> List<List<Int>> {
+  if repeats == 0 { return williams_patterns(sample_count) }
+
+  // The places are repeated in turn, so those that get one more serving than the rest are adjacent.
   places = dice.permutation(sample_count)
-  with_repeats(places, List.filled_by(sample_count, place => place), repeats, edit dice)
+  [with_repeats(places, List.filled_by(sample_count, place => place), repeats, edit dice)]
+}
+
+// Williams's design zigzags over the ring, as 0, 1, n - 1, 2, n - 2. If n is even, each distance
+// comes once, so in a square each sample follows each other one once. If it's odd, half of the
+// distances come twice, and a second square, read backward, has the other half.
+fn williams_patterns(n: Size) -> List<List<Int>> {
+  zigzag = List.filled_by(n, at => if at % 2 == 1 { (at + 1) / 2 } else { (n - at / 2) % n })
+  if n % 2 == 0 { [zigzag] } else { [zigzag, zigzag.reversed()] }
 }
 
 // Returns `count` of a square's orders. Their turns are spaced evenly around the ring, so that the

@@ -51,6 +51,35 @@ test "so is a larger one" (
   expect_balance(sample_count, repeats, judge_count, random)
 }
 
+fn expect_balanced_neighbors(sample_count: Size, judge_count: Size, random: [u8]) {
+  var dice = Dice(random, "test"), pairs = Map<(Int, Int), Int>()
+  for first in 0..sample_count {
+    for second in 0..sample_count {
+      if first != second { pairs[(first, second)] = 0 }
+    }
+  }
+
+  for order in draw_balanced_orders(sample_count, 0, judge_count, edit dice) {
+    for at in 1..order.size { pairs[(order[at - 1], order[at])] += 1 }
+  }
+
+  (exact, slack) = if sample_count % 2 == 0 { (sample_count, 1) } else { (2 * sample_count, 2) }
+  expect spread(pairs.values()) <= if judge_count % exact == 0 { 0 } else { slack }
+}
+
+test "with no repeats, every small panel has its neighbors balanced" {
+  for sample_count in 1..=13 {
+    for judge_count in 1..=6 * sample_count {
+      expect_balanced_neighbors(sample_count, judge_count, "{judge_count}")
+    }
+  }
+}
+
+test "so has a larger one" (sample_count: SampleCount, judge_count: JudgeCount, random: [u8]) {
+  expect_balance(sample_count, 0, judge_count, random)
+  expect_balanced_neighbors(sample_count, judge_count, random)
+}
+
 // Allows five standard deviations in how often each order came up.
 fn are_alike(a: Map<List<Int>, Int>, b: Map<List<Int>, Int>) -> Bool {
   a.size == b.size and a.all((order, count) => {
