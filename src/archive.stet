@@ -13,6 +13,7 @@ pub data Archive {
   repeats: Size,
   alphabet: Text,
   code_length: Size?,
+  balanced: Bool = false,
   random: List<u8>,
   passed_over: List<Text> = [],  // The names that no group was given.
   layout_digest: Text,

@@ -3,6 +3,7 @@
 import json
 
 import ./alphabet { Alphabet }
+import ./balance { draw_balanced_orders }
 import ./codes { are_all_apart, are_apart, draw_codes }
 import ./dice { Dice, is_shuffle }
 import ./order { draw_order, serves_all }
@@ -34,7 +35,7 @@ pub fn Layout.draw(shape: Shape, random: [u8]) -> Layout {
 
   sheet_size = shape.sample_count + shape.repeats
   codes = codes_for(shape.alphabet, shape.code_length, shape.judge_count * sheet_size, random)
-  orders = orders_for(shape.sample_count, shape.repeats, shape.judge_count, random)
+  orders = orders_for(shape.sample_count, shape.repeats, shape.judge_count, shape.balanced, random)
 
   var owners = Map<Text, Size>()
   for at, code in codes { owners[code] = at / sheet_size }
@@ -59,6 +60,7 @@ fn orders_for(
   sample_count: Size,
   repeats: Size,
   judge_count: Size,
+  balanced: Bool,
   random: [u8],
 ) -> List<List<Int>> {
   claim result.size == judge_count
@@ -66,7 +68,12 @@ fn orders_for(
     order.size == sample_count + repeats and serves_all(order, sample_count)
   }
 
-  var dice = Dice(random, "orders"), orders = List<List<Int>>()
+  var dice = Dice(random, "orders")
+  if balanced {
+    return draw_balanced_orders(sample_count, repeats, judge_count, edit dice)
+  }
+
+  var orders = List<List<Int>>()
   for _ in 0..judge_count { orders.push(draw_order(sample_count, repeats, edit dice)) }
   orders
 }

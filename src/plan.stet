@@ -16,6 +16,7 @@ pub data Plan {
   repeats: Size,  // How many extra servings each judge gets.
   alphabet: Alphabet = Alphabet.digits(),
   code_length: Size? = none,  // If this is none, it's 3, or more if the study needs more codes.
+  balanced: Bool = false,  // Whether the orders are balanced over the panel, or each drawn alone.
 }
 
 // All that the draw is told of a plan. It has no names, so a code can't depend on one.
@@ -25,6 +26,7 @@ pub data Shape {
   repeats: Size,
   alphabet: Alphabet,
   code_length: Size,
+  balanced: Bool,
 }
 
 pub type PlanError =
@@ -71,6 +73,7 @@ pub fn shape_of(plan: Plan) -> Shape fails PlanError {
     repeats: plan.repeats,
     alphabet: plan.alphabet,
     code_length,
+    balanced: plan.balanced,
   }
 }
 

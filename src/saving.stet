@@ -10,6 +10,7 @@ pub fn Study.save(self) -> Text {
     repeats: @plan.repeats,
     alphabet: Text.from_chars(@plan.alphabet.chars),
     code_length: @plan.code_length,
+    balanced: @plan.balanced,
     random: @random,
     passed_over: @group_names.passed_over,
     layout_digest: @draw_digest(),
@@ -25,6 +26,7 @@ pub fn Study.load(saved: [u8]) -> Study fails LoadError {
     result.log() == stored.log
       and result.plan.samples == stored.samples
       and result.plan.judges == stored.judges
+      and result.plan.balanced == stored.balanced
       and result.draw_digest() == stored.layout_digest
   }
 
@@ -47,6 +49,7 @@ fn draw_again(archive: Archive) -> Study {
     repeats: archive.repeats,
     alphabet: restore_alphabet(archive.alphabet),
     code_length: archive.code_length,
+    balanced: archive.balanced,
   }
 
   // Someone may have worked from the groups' names, so they stay whatever a new study's would be.
@@ -55,8 +58,10 @@ fn draw_again(archive: Archive) -> Study {
   study
 }
 
-// This covers the names that were passed over, so a release that doesn't read those refuses the
-// study, and doesn't rename its groups. With none, it's the digest that such a release saves.
+// This covers the names that were passed over and the balance, so a release that doesn't read those
+// refuses the study, and doesn't rename its groups or open them early. With neither, it's the
+// digest that such a release saves.
 fn Study.draw_digest(self) -> Text {
-  digest(concat([@layout.bytes(), @group_names.passed_over.join(",")]))
+  balance = if @plan.balanced { "balanced" } else { "" }
+  digest(concat([@layout.bytes(), @group_names.passed_over.join(","), balance]))
 }

@@ -20,6 +20,7 @@ pub data Design {
   judge_count: JudgeCount,
   repeats: Repeats,
   has_letters: Bool,
+  balanced: Bool,
   seed: u32,
 }
 
@@ -30,6 +31,7 @@ pub fn Design.study(self) -> Study {
     judges: List.filled_by(@judge_count, n => "Judge {(3 * n + 2) % 5}"),
     repeats: @repeats,
     alphabet: if @has_letters { Alphabet("CFЖ茶") } else { Alphabet.digits() },
+    balanced: @balanced,
   }
 
   Study(plan, @seed.zero_pad(16))
@@ -46,6 +48,21 @@ pub fn force_open(edit study: Study, judge: Str) {
   study.override_lock(judge, "a test", signed("Dee"))
   study.open_groups(judge, signed("Dee"))
   study.open_identities(judge, signed("Dee"))
+}
+
+// Overrides the lock of each judge who is still scoring.
+pub fn close_all(edit study: Study) {
+  for judge in copy study.plan.judges {
+    if study.stage(judge) == :scoring { study.override_lock(judge, "a test", signed("Dee")) }
+  }
+}
+
+pub fn open_all(edit study: Study) {
+  close_all(edit study)
+  for judge in copy study.plan.judges {
+    study.open_groups(judge, signed("Dee"))
+    study.open_identities(judge, signed("Dee"))
+  }
 }
 
 // The characters that have a property or are of a script, by Unicode's name for it.

@@ -1,7 +1,7 @@
 import blindlabels { Plan, PositionRow, Study }
 
 import ../src/study { reply_to }
-import ./helpers { Design, force_open, random, score_and_lock, signed, tea_plan }
+import ./helpers { Design, close_all, force_open, random, score_and_lock, signed, tea_plan }
 import ./steps { Step }
 
 test "the table counts the rows that are open, and names the groups that any row names" {
@@ -41,10 +41,7 @@ test "the table agrees with the sheets, however much is open" (design: Design, s
   }
 
   expect_true_table(study)
-  for judge in copy study.plan.judges {
-    if study.stage(judge) == :scoring { study.override_lock(judge, "absent", signed("Dee")) }
-  }
-
+  close_all(edit study)
   for judge in copy study.plan.judges {
     if study.stage(judge) == :closed { study.open_groups(judge, signed("Dee")) }
     expect_true_table(study)

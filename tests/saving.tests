@@ -126,6 +126,14 @@ test "so is one whose groups would get other names" {
   expect Study.load(archive.encode()) fails :drawn_differently
 }
 
+test "so is one that has gained or lost its balance, even if its orders would be the same" {
+  plan = Plan { ..tea_plan(), samples: ["Assam"], balanced: each(false, true) }
+  var archive = Archive.decode(Study(plan, random).save())
+  expect Study.load(archive.encode()).plan.balanced == plan.balanced
+  archive.balanced = not plan.balanced
+  expect Study.load(archive.encode()) fails :drawn_differently
+}
+
 test "a good checksum doesn't excuse a plan that can't be run, or a score for a strange code" {
   var archive = Archive.decode(first_release)
   archive.judges = ["Ann", "ANN"]
