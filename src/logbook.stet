@@ -9,6 +9,8 @@ pub type Stage = scoring | closed | groups_open | identities_open
 
 pub type Logbook {
   pub readonly events: List<Event> = [],
+  pub readonly awaited: List<Text>,  // No groups open until all of these judges are closed.
+  unfinished: Set<Text>,             // Those of them who are still scoring.
   stages: Map<Text, Stage> = Map(),
   scores: Map<(Text, Text), Score> = Map(),  // By judge and code.
 
@@ -20,6 +22,10 @@ pub type Logbook {
   // The other fields only repeat what the events say.
   claim every judge: Text {
     (@stage(judge) != :scoring) == @events.any(event => closes(event.action, judge))
+  }
+
+  claim every judge: Text {
+    @unfinished.has(judge) == (@awaited.has(judge) and @stage(judge) == :scoring)
   }
 
   claim every judge: Text {
@@ -54,6 +60,15 @@ pub type Logbook {
   claim every at, event in @events {
     if event.action is :opened_groups(judge) | :opened_identities(judge) {
       any earlier in 0..at { closes(@events[earlier].action, judge) }
+    }
+  }
+
+  // It also comes after the lock or override of every judge who is awaited.
+  claim every at, event in @events {
+    if event.action is :opened_groups(_) | :opened_identities(_) {
+      every judge in @awaited {
+        any earlier in 0..at { closes(@events[earlier].action, judge) }
+      }
     }
   }
 
@@ -101,7 +116,9 @@ pub spec fn last_score(log: [Event], judge: Str, code: Str) -> Score? {
   last_score(log[..log.size - 1], judge, code)
 }
 
-pub fn Logbook.new() -> Logbook { Logbook {} }
+pub fn Logbook.new(awaited: [Text]) -> Logbook {
+  Logbook { awaited: copy awaited, unfinished: Set.of(awaited) }
+}
 
 pub fn Logbook.stage(self, judge: Str) -> Stage { @stages.get(judge) else :scoring }
 
@@ -113,7 +130,7 @@ pub fn Logbook.score(self, judge: Str, code: Str) -> Score? { @scores.get((judge
 
 pub fn Logbook.add(edit self, event: Event) fails Refusal {
   claim if succeeds { @events == old @events + [event] } else { identical(self, old self) }
-  claim @keeps_closed_scores(old self)
+  claim @keeps_closed_scores(old self) and @awaited == old @awaited
   claim succeeds == (old self).allows(event)
 
   person = name_key(event.stamp.by)
@@ -138,15 +155,20 @@ pub fn Logbook.add(edit self, event: Event) fails Refusal {
     :locked(judge) => {
       @check_scoring(judge)
       @stages[judge] = :closed
+      _ = @unfinished.swap_remove(judge)
     }
     :overrode_lock(judge, reason) => {
       if is_blank(reason) { fail :no_reason }
       @check_scoring(judge)
       @stages[judge] = :closed
+      _ = @unfinished.swap_remove(judge)
     }
     :opened_groups(judge) => match @stage(judge) {
       :scoring => fail :still_scoring(judge)
-      :closed => @stages[judge] = :groups_open
+      :closed => {
+        @check_all_finished()
+        @stages[judge] = :groups_open
+      }
       :groups_open | :identities_open => fail :already_open(judge)
     }
     :opened_identities(judge) => match @stage(judge) {
@@ -169,6 +191,7 @@ pub spec fn Logbook.allows(self, event: Event) -> Bool {
     :scored(judge, _, _) | :locked(judge) => @stage(judge) == :scoring
     :overrode_lock(judge, reason) => @stage(judge) == :scoring and not is_blank(reason)
     :opened_groups(judge) => @stage(judge) == :closed
+      and every other in @awaited { @stage(other) != :scoring }
     :opened_identities(judge) => @stage(judge) == :groups_open
   }
 }
@@ -184,4 +207,9 @@ pub spec fn Logbook.keeps_closed_scores(self, earlier: Logbook) -> Bool {
 
 fn Logbook.check_scoring(self, judge: Str) fails Refusal {
   if @stage(judge) != :scoring { fail :scoring_closed(judge) }
+}
+
+fn Logbook.check_all_finished(self) fails Refusal {
+  if @unfinished.is_empty() { return }
+  fail :others_still_scoring(@awaited.filter(judge => @unfinished.has(judge)))
 }

@@ -7,6 +7,7 @@ pub type Refusal =
   | unscored(codes: List<Text>)
   | scoring_closed(judge: Text)
   | still_scoring(judge: Text)
+  | others_still_scoring(judges: List<Text>)
   | groups_come_first(judge: Text)
   | already_open(judge: Text)
   | judge_cannot_prepare(Text)
@@ -23,6 +24,8 @@ Refusal is Shown {
       :unscored(codes) => "there's no score for {codes.join(", ")}"
       :scoring_closed(judge) => "{judge}'s scoring is already closed"
       :still_scoring(judge) => "{judge}'s key stays shut until a lock or an override"
+      :others_still_scoring(judges) =>
+        "a balanced study's key stays shut until a lock or an override for {judges.join(", ")}"
       :groups_come_first(judge) => "{judge}'s groups have to be opened before their identities"
       :already_open(judge) => "that stage of {judge}'s key is already open"
       :judge_cannot_prepare(name) => "{name} is a judge, and so can't prepare the cups"

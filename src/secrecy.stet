@@ -49,10 +49,11 @@ pub fn reply_to(edit study: Study, call: Call) -> Reply fails nothing {
   :done
 }
 
-// Two studies have the same judges, codes, cups and record. Their samples, repeats, orders,
-// groups and groups' names may all differ.
+// Two studies have the same judges, codes, cups and record, and both are balanced or neither is.
+// Their samples, repeats, orders, groups and groups' names may all differ.
 spec fn look_the_same(a: Study, b: Study) -> Bool {
   a.plan.judges == b.plan.judges
+    and a.plan.balanced == b.plan.balanced
     and identical(a.plan.alphabet, b.plan.alphabet)
     and a.layout.has_labels_of(b.layout)
     and a.log() == b.log()

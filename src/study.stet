@@ -28,6 +28,7 @@ pub type Study {
   claim @layout.sheet_size == @plan.samples.size + @plan.repeats
   claim @group_names.names.size == @plan.samples.size
   claim are_good_names(@plan.samples) and are_good_names(@plan.judges)
+  claim @logbook.awaited == if @plan.balanced { @plan.judges } else { [] }
 
   // No list was ever given to a judge, even after an override.
   claim every event in @logbook.events {
@@ -61,7 +62,10 @@ pub fn Study.new(take plan: Plan, random: [u8]) -> Study fails PlanError {
   layout = Layout.draw(shape_of(plan), random)
   group_names = GroupNames(plan.samples.size, plan.samples)
   seats = seats_of(plan.judges)
-  Study { plan, seats, random: copy random, layout, group_names, logbook: Logbook() }
+
+  // In a balanced study, some judges' rows give away the orders of the rest.
+  logbook = if plan.balanced { Logbook(awaited: plan.judges) } else { Logbook(awaited: []) }
+  Study { plan, seats, random: copy random, layout, group_names, logbook }
 }
 
 fn seats_of(judges: [Text]) -> Map<Text, Size> {
@@ -230,9 +234,11 @@ pub fn Study.override_lock(edit self, judge: Str, reason: Str, stamp: Stamp) fai
   @apply(Event { stamp, action: :overrode_lock(judge, reason) })
 }
 
-// Adds a judge's rows to the key, with each serving's group but not its sample.
+// Adds a judge's rows to the key, with each serving's group but not its sample. In a balanced
+// study, that waits until nobody is scoring.
 pub fn Study.open_groups(edit self, judge: Str, stamp: Stamp) fails Refusal {
-  claim succeeds == (is_signed(stamp) and (old self).is_at(judge, :closed))
+  claim succeeds
+    == (is_signed(stamp) and (old self).is_at(judge, :closed) and not (old self).is_waiting())
   claim if succeeds {
     @logged(old self, stamp, :opened_groups(judge)) and @is_at(judge, :groups_open)
   }

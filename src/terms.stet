@@ -11,6 +11,11 @@ spec fn Study.is_at(self, judge: Str, stage: Stage) -> Bool {
   @plan.judges.has(judge) and @logbook.stage(judge) == stage
 }
 
+// The study is balanced, and one of its judges can still score.
+spec fn Study.is_waiting(self) -> Bool {
+  @plan.balanced and any judge in @plan.judges { @is_at(judge, :scoring) }
+}
+
 // The stamp is signed, and not by a judge.
 spec fn Study.is_helper(self, stamp: Stamp) -> Bool {
   is_signed(stamp) and not is_among(stamp.by, @plan.judges)

@@ -44,8 +44,14 @@ pub fn score_and_lock(edit study: Study, judge: Str) {
   study.lock(judge, signed(judge))
 }
 
+// In a balanced study, this has to end every judge's scoring.
 pub fn force_open(edit study: Study, judge: Str) {
-  study.override_lock(judge, "a test", signed("Dee"))
+  if study.plan.balanced {
+    close_all(edit study)
+  } else {
+    study.override_lock(judge, "a test", signed("Dee"))
+  }
+
   study.open_groups(judge, signed("Dee"))
   study.open_identities(judge, signed("Dee"))
 }
@@ -58,11 +64,7 @@ pub fn close_all(edit study: Study) {
 }
 
 pub fn open_all(edit study: Study) {
-  close_all(edit study)
-  for judge in copy study.plan.judges {
-    study.open_groups(judge, signed("Dee"))
-    study.open_identities(judge, signed("Dee"))
-  }
+  for judge in copy study.plan.judges { force_open(edit study, judge) }
 }
 
 // The characters that have a property or are of a script, by Unicode's name for it.
