@@ -9,6 +9,7 @@ fn main() {
   check("samples", n => run(samples: n, judges: 1, repeats: 0))
   check("repeats", n => run(samples: 3, judges: 1, repeats: n))
   check("judges", n => run(samples: 1, judges: n, repeats: 0))
+  check("balanced judges", n => run(samples: 1, judges: n, repeats: 0, balanced: true))
 }
 
 // Work that grew with the square would take some 30 times longer than is due. This allows 4 times,

@@ -1,6 +1,6 @@
 // Runs studies of about 100,000 servings from the draw to a reload, each large in another way.
 
-import blindlabels { Plan, Stamp, Study }
+import blindlabels { Key, Plan, Stamp, Study }
 
 fn main() {
   _ = run(samples: 400, judges: 200, repeats: 100)
@@ -10,7 +10,7 @@ fn main() {
 }
 
 // Returns how long it took.
-pub fn run(samples: Size, judges: Size, repeats: Size) -> Duration {
+pub fn run(samples: Size, judges: Size, repeats: Size, balanced: Bool = false) -> Duration {
   start = Clock.monotonic()
   stamp = Stamp { by: "Dee", at: Clock.now() }
   plan = Plan {
@@ -18,6 +18,7 @@ pub fn run(samples: Size, judges: Size, repeats: Size) -> Duration {
     samples: List.filled_by(samples, n => "Sample {n.to_radix(36)}"),
     judges: List.filled_by(judges, n => "Judge {n}"),
     repeats,
+    balanced,
   }
 
   var study = Study(plan, Random.bytes(32))
@@ -27,8 +28,11 @@ pub fn run(samples: Size, judges: Size, repeats: Size) -> Duration {
   for judge in plan.judges {
     for code in study.sheet(judge).codes { study.score(judge, code, 5, stamp) }
     study.lock(judge, stamp)
-    study.open_groups(judge, stamp)
-    study.open_identities(judge, stamp)
+    if not balanced { open(edit study, judge, stamp) }
+  }
+
+  if balanced {
+    for judge in plan.judges { open(edit study, judge, stamp) }
   }
 
   key = study.key()
@@ -37,8 +41,37 @@ pub fn run(samples: Size, judges: Size, repeats: Size) -> Duration {
   }
 
   if key.consistency().size != judges { panic("a judge wasn't measured") }
+
+  // The table has a cell for each sample at each position, so it's left out where that's too many.
+  if samples <= 1000 { check_positions(key, plan) }
   if Study.load(study.save()).key() != key { panic("the key changed when it was saved") }
   took = Clock.monotonic() - start
-  Console.print("{samples} samples, {judges} judges, {repeats} repeats: {took}")
+  Console.print(
+    "{samples} samples, {judges} judges, {repeats} repeats, balanced {balanced}: {took}"
+  )
   took
+}
+
+fn open(edit study: Study, judge: Str, stamp: Stamp) {
+  study.open_groups(judge, stamp)
+  study.open_identities(judge, stamp)
+}
+
+fn check_positions(key: Key, plan: Plan) {
+  positions = key.positions()
+  rows = positions.rows
+  if rows.sum(row => row.total) != key.rows.size { panic("a serving wasn't counted") }
+  for printed in [positions.csv(), "{positions}"] {
+    if printed.lines().size != 1 + plan.samples.size { panic("a group is missing") }
+  }
+
+  if not plan.balanced { return }
+  if not are_close(rows.map(row => row.total)) { panic("the cups aren't balanced") }
+  for at in 0..plan.samples.size + plan.repeats {
+    if not are_close(rows.map(row => row.counts[at])) { panic("a position isn't balanced") }
+  }
+}
+
+fn are_close(counts: [Int]) -> Bool {
+  counts.max() is some(most) and counts.all(n => n >= most - 1)
 }
