@@ -5,8 +5,10 @@
 // the ring one step at a time gives one order for each sample. Those orders are a Latin square,
 // which has every sample once at each position. The panel gets whole squares, and then part of one.
 
-import ./dice { Dice }
-import ./order { with_repeats }
+part lemmas/balance
+
+import ./dice { Dice, is_shuffle }
+import ./order { serves_all, turns_had, with_repeats }
 
 // Returns an order for each judge. Taken alone, each is as likely as it is from `draw_order`.
 pub fn draw_balanced_orders(
@@ -16,20 +18,40 @@ pub fn draw_balanced_orders(
   edit dice: Dice,
 ) -> List<List<Int>> {
   require sample_count >= 1
+  claim result.size == judge_count
+  claim every order in result {
+    order.size == sample_count + repeats and serves_all(order, sample_count)
+  }
+
+  claim is_within(1, result, sample_count, sample_count + repeats)
 
   var orders = List<List<Int>>()
   while orders.size < judge_count {
+    invariant is_under_way(orders, sample_count, repeats, judge_count)
+
     ring = dice.permutation(sample_count)
     for pattern in draw_patterns(sample_count, repeats, edit dice) {
-      orders.append(square(pattern, ring, min(sample_count, judge_count - orders.size)))
+      invariant is_under_way(orders, sample_count, repeats, judge_count)
+
+      more = square(pattern, ring, min(sample_count, judge_count - orders.size))
+      proof one_more_square(orders, more, sample_count, repeats, judge_count)
+      orders.append(more)
     }
   }
 
-  dice.permutation(judge_count).map(at => orders[at])
+  seats = dice.permutation(judge_count)
+  dealt = seats.map(at => orders[at])
+  proof dealing_keeps_balance(orders, seats, dealt, sample_count, sample_count + repeats)
+  dealt
 }
 
 // Returns the patterns to use with one ring.
 fn draw_patterns(sample_count: Size, repeats: Size, edit dice: Dice) -> List<List<Int>> {
+  require sample_count >= 1
+  claim every pattern in result {
+    pattern.size == sample_count + repeats and is_pattern(pattern, sample_count)
+  }
+
   if repeats == 0 { return williams_patterns(sample_count) }
 
   // The places are repeated in turn, so those that get one more serving than the rest are adjacent.
@@ -41,19 +63,69 @@ fn draw_patterns(sample_count: Size, repeats: Size, edit dice: Dice) -> List<Lis
 // comes once, so in a square each sample follows each other one once. If it's odd, half of the
 // distances come twice, and a second square, read backward, has the other half.
 fn williams_patterns(n: Size) -> List<List<Int>> {
+  require n >= 1
+  claim every pattern in result { pattern.size == n and is_pattern(pattern, n) }
+
   zigzag = List.filled_by(n, at => if at % 2 == 1 { (at + 1) / 2 } else { (n - at / 2) % n })
+  proof zigzag_is_a_pattern(zigzag, n)
   if n % 2 == 0 { [zigzag] } else { [zigzag, zigzag.reversed()] }
 }
 
-// Returns `count` of a square's orders. Their turns are spaced evenly around the ring, so that the
-// run of places with an extra serving falls on each sample about as often.
+// Returns `count` of a square's orders.
 fn square(pattern: [Int], ring: [Int], count: Size) -> List<List<Int>> {
-  var orders = List<List<Int>>()
-  for turn in 0..ring.size {
-    if i128(turn + 1) * count / ring.size > orders.size {
-      orders.push(pattern.map(place => ring[(place + turn) % ring.size]))
-    }
+  require count <= ring.size
+  proved require is_shuffle(ring, ring.size) and is_pattern(pattern, ring.size)
+  claim result.size == count
+  claim every order in result { order.size == pattern.size and serves_all(order, ring.size) }
+  claim is_within(Int(0 < count < ring.size), result, ring.size, pattern.size)
+
+  turns = spaced_turns(count, ring.size)
+  orders = turns.map(turn => turned(pattern, ring, turn))
+  proof square_is_balanced(pattern, ring, turns, orders)
+  orders
+}
+
+// Spaces the turns evenly around the ring, so that the run of places with an extra serving falls on
+// each sample about as often.
+fn spaced_turns(count: Size, ring_size: Size) -> List<Int> {
+  require ring_size >= 1
+  claim result.size == count and are_spaced(result, ring_size)
+
+  turns = List.filled_by(count, at => Int(i128(at) * ring_size / count))
+  prove every end in 0..=ring_size { has_its_share(turns, end, ring_size) } by {
+    share_before(turns, end, ring_size)
   }
 
-  orders
+  turns
+}
+
+fn turned(pattern: [Int], ring: [Int], turn: Int) -> List<Int> {
+  require 0 <= turn < ring.size
+  proved require is_pattern(pattern, ring.size)
+  claim is_turned(result, pattern, ring, turn)
+
+  pattern.map(place => ring[(place + turn) % ring.size])
+}
+
+// How many of the orders have this sample at this position.
+pub spec fn servings_at(orders: [List<Int>], position: Int, sample: Int) -> Int {
+  orders.count(order => order.get(position) == sample)
+}
+
+pub spec fn servings_in_all(orders: [List<Int>], sample: Int) -> Int {
+  orders.sum(order => order.count_of(sample))
+}
+
+// No sample is served more than `slack` times more than another, at any position or in all.
+pub spec fn is_within(slack: Int, orders: [List<Int>], sample_count: Int, sheet_size: Int) -> Bool {
+  opaque
+  every a in 0..sample_count {
+    every b in 0..sample_count { is_close(slack, orders, a, b, sheet_size) }
+  }
+}
+
+spec fn is_close(slack: Int, orders: [List<Int>], a: Int, b: Int, sheet_size: Int) -> Bool {
+  servings_in_all(orders, a) <= servings_in_all(orders, b) + slack and every at in 0..sheet_size {
+    servings_at(orders, at, a) <= servings_at(orders, at, b) + slack
+  }
 }

@@ -3,7 +3,7 @@
 import json
 
 import ./alphabet { Alphabet }
-import ./balance { draw_balanced_orders }
+import ./balance { draw_balanced_orders, is_within }
 import ./codes { are_all_apart, are_apart, draw_codes }
 import ./dice { Dice, is_shuffle }
 import ./order { draw_order, serves_all }
@@ -32,6 +32,13 @@ pub fn Layout.draw(shape: Shape, random: [u8]) -> Layout {
   require shape.sample_count >= 1
   claim result.sample_count == shape.sample_count and result.orders.size == shape.judge_count
   claim result.sheet_size == shape.sample_count + shape.repeats
+  claim result.codes == codes_for(shape.alphabet, shape.code_length, result.codes.size, random)
+  claim result.orders
+    == orders_for(shape.sample_count, shape.repeats, shape.judge_count, shape.balanced, random)
+  claim result.cups == cups_for(result.codes.size, random)
+  claim if shape.balanced {
+    is_within(1, result.orders, result.sample_count, result.sheet_size)
+  }
 
   sheet_size = shape.sample_count + shape.repeats
   codes = codes_for(shape.alphabet, shape.code_length, shape.judge_count * sheet_size, random)
@@ -40,9 +47,9 @@ pub fn Layout.draw(shape: Shape, random: [u8]) -> Layout {
   var owners = Map<Text, Size>()
   for at, code in codes { owners[code] = at / sheet_size }
 
-  var group_dice = Dice(random, "groups"), cup_dice = Dice(random, "cups")
+  var group_dice = Dice(random, "groups")
   groups = group_dice.permutation(shape.sample_count)
-  cups = cup_dice.permutation(codes.size)
+  cups = cups_for(codes.size, random)
 
   Layout { sample_count: shape.sample_count, sheet_size, codes, owners, orders, groups, cups }
 }
@@ -53,6 +60,11 @@ fn codes_for(alphabet: Alphabet, length: Size, count: Size, random: [u8]) -> Lis
 
   var dice = Dice(random, "codes")
   draw_codes(alphabet, length, count, edit dice)
+}
+
+fn cups_for(count: Size, random: [u8]) -> List<Int> {
+  var dice = Dice(random, "cups")
+  dice.permutation(count)
 }
 
 // Nor are the orders told the codes.
@@ -67,6 +79,8 @@ fn orders_for(
   claim every order in result {
     order.size == sample_count + repeats and serves_all(order, sample_count)
   }
+
+  claim if balanced { is_within(1, result, sample_count, sample_count + repeats) }
 
   var dice = Dice(random, "orders")
   if balanced {

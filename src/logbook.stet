@@ -126,12 +126,18 @@ pub fn Logbook.are_groups_open(self, judge: Str) -> Bool {
   @stage(judge) is :groups_open | :identities_open
 }
 
+// The awaited judges who have no lock or override.
+pub fn Logbook.still_scoring(self) -> List<Text> {
+  @awaited.filter(judge => @stage(judge) == :scoring)
+}
+
 pub fn Logbook.score(self, judge: Str, code: Str) -> Score? { @scores.get((judge, code)) }
 
 pub fn Logbook.add(edit self, event: Event) fails Refusal {
   claim if succeeds { @events == old @events + [event] } else { identical(self, old self) }
   claim @keeps_closed_scores(old self) and @awaited == old @awaited
-  claim succeeds == (old self).allows(event)
+  claim succeeds == ((old self).refusal_of(event) is none)
+  claim if fails refusal { (old self).refusal_of(event) == refusal }
 
   person = name_key(event.stamp.by)
   if person.is_empty() { fail :unsigned }
@@ -182,17 +188,25 @@ pub fn Logbook.add(edit self, event: Event) fails Refusal {
   @events.push(event)
 }
 
-pub spec fn Logbook.allows(self, event: Event) -> Bool {
+// Why the event can't be added, or none if it can.
+pub spec fn Logbook.refusal_of(self, event: Event) -> Refusal? {
   person = name_key(event.stamp.by)
-  not person.is_empty() and match event.action {
-    :took_filling_list => not @labelers.has(person) or @excused.has(person)
-    :took_labeling_list => not @fillers.has(person) or @excused.has(person)
-    :overrode_split(reason) => not is_blank(reason)
-    :scored(judge, _, _) | :locked(judge) => @stage(judge) == :scoring
-    :overrode_lock(judge, reason) => @stage(judge) == :scoring and not is_blank(reason)
-    :opened_groups(judge) => @stage(judge) == :closed
-      and every other in @awaited { @stage(other) != :scoring }
-    :opened_identities(judge) => @stage(judge) == :groups_open
+  if person.is_empty() { return :unsigned }
+  match event.action {
+    :took_filling_list if @labelers.has(person) and not @excused.has(person) =>
+      :has_other_list(event.stamp.by)
+    :took_labeling_list if @fillers.has(person) and not @excused.has(person) =>
+      :has_other_list(event.stamp.by)
+    :overrode_split(reason) | :overrode_lock(_, reason) if is_blank(reason) => :no_reason
+    :scored(judge, _, _) | :locked(judge) | :overrode_lock(judge, _) if @stage(judge) != :scoring =>
+      :scoring_closed(judge)
+    :opened_groups(judge) | :opened_identities(judge) if @stage(judge) == :scoring =>
+      :still_scoring(judge)
+    :opened_groups(judge) if @stage(judge) != :closed => :already_open(judge)
+    :opened_groups(_) if not @still_scoring().is_empty() => :others_still_scoring(@still_scoring())
+    :opened_identities(judge) if @stage(judge) == :closed => :groups_come_first(judge)
+    :opened_identities(judge) if @stage(judge) != :groups_open => :already_open(judge)
+    else => none
   }
 }
 
@@ -210,6 +224,8 @@ fn Logbook.check_scoring(self, judge: Str) fails Refusal {
 }
 
 fn Logbook.check_all_finished(self) fails Refusal {
+  claim succeeds == every judge in @awaited { @stage(judge) != :scoring }
+
   if @unfinished.is_empty() { return }
-  fail :others_still_scoring(@awaited.filter(judge => @unfinished.has(judge)))
+  fail :others_still_scoring(@still_scoring())
 }

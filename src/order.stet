@@ -1,6 +1,6 @@
 // Decides what one judge is served, and in what order. Samples are only numbers here.
 
-import ./dice { Dice }
+import ./dice { Dice, is_shuffle }
 
 // Returns every sample once, in a random order, with `repeats` more servings slipped in. No sample
 // is repeated again until all have been repeated as often.
@@ -20,8 +20,19 @@ pub fn with_repeats(
   repeats: Size,
   edit dice: Dice,
 ) -> List<Int> {
+  proved require turns.size >= 1 and is_shuffle(turns, turns.size) and is_shuffle(order, turns.size)
+  claim result.size == turns.size + repeats and serves_all(result, turns.size)
+  claim every at, sample in turns {
+    result.count_of(sample) == 1 + turns_had(at, repeats, turns.size)
+  }
+
   sample_count = turns.size
+  prove every sample in turns { order.count_of(sample) == 1 } by { once_each(order, sample) }
   for done in 0..repeats {
+    invariant every at, sample in turns {
+      order.count_of(sample) == 1 + turns_had(at, done, sample_count)
+    }
+
     sample = turns[done % sample_count]
     var gap = dice.below(order.size + 1)
 
@@ -32,6 +43,18 @@ pub fn with_repeats(
   }
 
   order
+}
+
+// How many of the first `done` turns go to the one who is `at` in a line of `size`.
+pub spec fn turns_had(at: Int, done: Int, size: Int) -> Int {
+  if size <= 0 { 0 } else { done / size + Int(at < done % size) }
+}
+
+proof fn once_each(order: [Int], sample: Int) {
+  require order.all_distinct(served => served)
+  claim order.count_of(sample) == Int(order.has(sample))
+
+  if order.size > 0 { once_each(order[..order.size - 1], sample) }
 }
 
 pub spec fn serves_all(order: [Int], sample_count: Int) -> Bool {

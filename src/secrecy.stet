@@ -67,7 +67,11 @@ pub fn hidden_servings_change_no_reply(edit a: Study, edit b: Study, call: Call)
 
   claim if were_alike { result and look_the_same(a, b) }
 
-  proof if were_alike { same_lookups(a, b) }
+  proof if were_alike {
+    same_lookups(a, b)
+    same_wait(a, b)
+  }
+
   prove if were_alike and call is :lock(judge, _, _) and a.plan.judges.has(judge) {
     a.unscored(judge) == b.unscored(judge)
   }
@@ -81,6 +85,9 @@ pub fn hidden_servings_change_no_reply(edit a: Study, edit b: Study, call: Call)
   // Taking the longest calls one at a time keeps the search short.
   prove if were_alike and call is :score(_, _, _, _) { x == y }
   prove if were_alike and call is :lock(_, _, _) { x == y }
+  prove if were_alike and call is :override_lock(_, _, _) { x == y }
+  prove if were_alike and call is :open_groups(_, _) { x == y }
+  prove if were_alike and call is :open_identities(_, _) { x == y }
   prove if were_alike { x == y }
   x == y
 }
@@ -111,6 +118,19 @@ proof fn same_lookups(a: Study, b: Study) {
   claim every code: Text { a.layout.owner_of(code) == b.layout.owner_of(code) } by {
     same_owner(a, b, code)
   }
+}
+
+proof fn same_wait(a: Study, b: Study) {
+  require look_the_same(a, b)
+  claim a.logbook.still_scoring() == b.logbook.still_scoring()
+
+  same_lookups(a, b)
+  prove a.logbook.awaited == b.logbook.awaited
+  filter_same(
+    a.logbook.awaited,
+    judge => a.logbook.stage(judge) == :scoring,
+    judge => b.logbook.stage(judge) == :scoring,
+  )
 }
 
 proof fn same_owner(a: Study, b: Study, code: Str) {

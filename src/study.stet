@@ -4,6 +4,7 @@ part saving, secrecy, terms, lemmas/study
 
 import ./alphabet { restore_alphabet }
 import ./archive { Archive, LoadError, digest }
+import ./balance { is_within }
 import ./cups { FillingList, FillingRow, LabelingList, LabelingRow }
 import ./event { Action, Event, Score, Stamp }
 import ./groups { GroupNames, has_word }
@@ -29,6 +30,9 @@ pub type Study {
   claim @group_names.names.size == @plan.samples.size
   claim are_good_names(@plan.samples) and are_good_names(@plan.judges)
   claim @logbook.awaited == if @plan.balanced { @plan.judges } else { [] }
+  claim if @plan.balanced {
+    is_within(1, @layout.orders, @layout.sample_count, @layout.sheet_size)
+  }
 
   // No list was ever given to a judge, even after an override.
   claim every event in @logbook.events {
@@ -186,6 +190,13 @@ fn Study.labeling_rows(self) -> List<LabelingRow> {
 pub fn Study.override_split(edit self, reason: Str, stamp: Stamp) fails Refusal {
   claim succeeds == (@is_helper(stamp) and is_given(reason))
   claim if succeeds { @logged(old self, stamp, :overrode_split(reason)) }
+  claim if fails why {
+    if is_among(stamp.by, @plan.judges) {
+      why == :judge_cannot_prepare(stamp.by)
+    } else {
+      why == if is_signed(stamp) { Refusal.no_reason } else { :unsigned }
+    }
+  }
 
   @apply(Event { stamp, action: :overrode_split(reason) })
 }
@@ -231,6 +242,10 @@ pub fn Study.override_lock(edit self, judge: Str, reason: Str, stamp: Stamp) fai
     @logged(old self, stamp, :overrode_lock(judge, reason)) and @is_at(judge, :closed)
   }
 
+  claim if fails why {
+    (old self).refusal_of(judge, stamp, :overrode_lock(judge, reason)) == why
+  }
+
   @apply(Event { stamp, action: :overrode_lock(judge, reason) })
 }
 
@@ -239,8 +254,17 @@ pub fn Study.override_lock(edit self, judge: Str, reason: Str, stamp: Stamp) fai
 pub fn Study.open_groups(edit self, judge: Str, stamp: Stamp) fails Refusal {
   claim succeeds
     == (is_signed(stamp) and (old self).is_at(judge, :closed) and not (old self).is_waiting())
+  claim if is_signed(stamp) and (old self).is_at(judge, :closed) and (old self).is_waiting() {
+    fails :others_still_scoring(named)
+      and named == @plan.judges.filter(other => @logbook.stage(other) == :scoring)
+  }
+
   claim if succeeds {
     @logged(old self, stamp, :opened_groups(judge)) and @is_at(judge, :groups_open)
+  }
+
+  claim if fails why {
+    (old self).refusal_of(judge, stamp, :opened_groups(judge)) == why
   }
 
   @apply(Event { stamp, action: :opened_groups(judge) })
@@ -251,6 +275,10 @@ pub fn Study.open_identities(edit self, judge: Str, stamp: Stamp) fails Refusal 
   claim succeeds == (is_signed(stamp) and (old self).is_at(judge, :groups_open))
   claim if succeeds {
     @logged(old self, stamp, :opened_identities(judge)) and @is_at(judge, :identities_open)
+  }
+
+  claim if fails why {
+    (old self).refusal_of(judge, stamp, :opened_identities(judge)) == why
   }
 
   @apply(Event { stamp, action: :opened_identities(judge) })

@@ -27,6 +27,12 @@ spec fn Study.may_take_list(self, stamp: Stamp, other: Action) -> Bool {
   @is_helper(stamp) and (not did(@log(), person, other) or overrode_split(@log(), person))
 }
 
+// Why this step in a judge's stages would be refused.
+spec fn Study.refusal_of(self, judge: Str, stamp: Stamp, action: Action) -> Refusal? {
+  if not @plan.judges.has(judge) { return :unknown_judge(judge) }
+  @logbook.refusal_of(Event { stamp, action })
+}
+
 // The log is the earlier one, and then this event.
 spec fn Study.logged(self, earlier: Study, stamp: Stamp, action: Action) -> Bool {
   @log() == earlier.log() + [Event { stamp, action }]
