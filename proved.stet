@@ -2,12 +2,12 @@
 
 import ./src/alphabet { Alphabet }
 import ./src/codes { are_apart }
-import ./src/event { Stamp }
+import ./src/event { Score, Stamp }
 import ./src/groups { names_ignore_the_order }
 import ./src/plan { Plan }
 import ./src/study {
-  Study, codes_in_rows, lists_serve, lists_serve_the_draw, opened_servings_of, sample_on_sheet,
-  sheet_serves,
+  Study, codes_in_rows, counts_follow_the_draw, lists_serve, lists_serve_the_draw,
+  opened_servings_of, sample_on_sheet, sheet_serves,
 }
 
 // Any two codes are apart, whether they're on one sheet or on two.
@@ -65,6 +65,34 @@ pub proof fn servings_ignore_the_codes(
   if Study.new(Plan { ..plan, alphabet, code_length }, random) returns b {
     sample_on_sheet(b, judge, at)
   }
+}
+
+// In a balanced study, no sample is served more than once more than another, at a position or in
+// all.
+pub proof fn balance_favors_no_sample(study: Study, a: Text, b: Text, at: Size) {
+  require study.plan.balanced and study.plan.samples.has(a) and study.plan.samples.has(b)
+  require at < study.plan.samples.size + study.plan.repeats
+  claim study.times_at(at, a) <= study.times_at(at, b) + 1
+  claim study.times_in_all(a) <= study.times_in_all(b) + 1
+
+  counts_follow_the_draw(study, a, at)
+  counts_follow_the_draw(study, b, at)
+}
+
+// While anyone in a balanced study can still enter a score, its key shows nothing.
+pub fn no_score_follows_a_balanced_key(
+  edit study: Study,
+  judge: Str,
+  code: Str,
+  score: Score,
+  stamp: Stamp,
+) -> ProofOnly<Bool> {
+  require study.plan.balanced
+  claim if succeeds { result }
+
+  key = study.key()
+  study.score(judge, code, score, stamp)
+  proof_only(key.rows.is_empty())
 }
 
 // Once a judge's groups are open, the key has one row for each of their codes, in the sheet's

@@ -52,11 +52,14 @@ pub fn reply_to(edit study: Study, call: Call) -> Reply fails nothing {
 // Two studies have the same judges, codes, cups and record, and both are balanced or neither is.
 // Their samples, repeats, orders, groups and groups' names may all differ.
 spec fn look_the_same(a: Study, b: Study) -> Bool {
-  a.plan.judges == b.plan.judges
+  have_the_same_labels(a, b)
     and a.plan.balanced == b.plan.balanced
     and identical(a.plan.alphabet, b.plan.alphabet)
-    and a.layout.has_labels_of(b.layout)
     and a.log() == b.log()
+}
+
+spec fn have_the_same_labels(a: Study, b: Study) -> Bool {
+  a.plan.judges == b.plan.judges and a.layout.has_labels_of(b.layout)
 }
 
 // They give the same reply to any call, and then still look the same, so that goes for any series.
@@ -134,7 +137,7 @@ proof fn same_wait(a: Study, b: Study) {
 }
 
 proof fn same_owner(a: Study, b: Study, code: Str) {
-  require look_the_same(a, b)
+  require have_the_same_labels(a, b)
   claim a.layout.owner_of(code) == b.layout.owner_of(code)
 
   if a.layout.owner_of(code) is some(seat) { prove b.layout.codes_of(seat).has(code) }
@@ -142,7 +145,7 @@ proof fn same_owner(a: Study, b: Study, code: Str) {
 }
 
 proof fn same_labels(a: Study, b: Study, x: [LabelingRow], y: [LabelingRow]) {
-  require look_the_same(a, b) and a.is_labeling_list(x) and b.is_labeling_list(y)
+  require have_the_same_labels(a, b) and a.is_labeling_list(x) and b.is_labeling_list(y)
   claim x == y
 
   prove every at in 0..x.size { x[at] == y[at] } by { same_owner(a, b, x[at].code) }
@@ -166,5 +169,19 @@ pub proof fn new_studies_look_the_same(
   claim if Study.new(plan, random) returns a
       and Study.new(Plan { ..plan, samples, repeats }, random) returns b {
     look_the_same(a, b)
+  }
+}
+
+// Nor does balance change the sheets or the labeling list.
+pub proof fn labels_ignore_balance(plan: Plan, balanced: Bool, random: [u8], judge: Str) {
+  require plan.judges.has(judge)
+  claim if Study.new(plan, random) returns a
+      and Study.new(Plan { ..plan, balanced }, random) returns b {
+    a.sheet(judge) == b.sheet(judge) and a.labeling_rows() == b.labeling_rows()
+  }
+
+  if Study.new(plan, random) returns a and Study.new(Plan { ..plan, balanced }, random) returns b {
+    prove have_the_same_labels(a, b)
+    if a.labeling_rows() returns x and b.labeling_rows() returns y { same_labels(a, b, x, y) }
   }
 }

@@ -4,7 +4,7 @@ part saving, secrecy, terms, lemmas/study
 
 import ./alphabet { restore_alphabet }
 import ./archive { Archive, LoadError, digest }
-import ./balance { is_within }
+import ./balance { is_within, servings_at, servings_in_all }
 import ./cups { FillingList, FillingRow, LabelingList, LabelingRow }
 import ./event { Action, Event, Score, Stamp }
 import ./groups { GroupNames, has_word }
@@ -289,11 +289,17 @@ pub fn Study.key(self) -> Key {
   claim every row in result.rows { is_cleared(row, @log()) }
   claim every row in result.rows { @is_true(row) }
   claim result.rows.map(row => (row.judge, row.code)) == @opened_servings(@plan.judges.size)
+  claim if @is_waiting() { result.rows.is_empty() }
+
+  prove if @is_waiting() {
+    every judge: Text { not @logbook.are_groups_open(judge) }
+  }
 
   var rows = List<KeyRow>()
   for seat, judge in @plan.judges {
     invariant every row in rows { @is_true(row) }
     invariant rows.map(row => (row.judge, row.code)) == @opened_servings(seat)
+    invariant if @is_waiting() { rows.is_empty() }
 
     if not @logbook.are_groups_open(judge) { continue }
     is_named = @logbook.stage(judge) == :identities_open

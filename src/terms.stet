@@ -63,6 +63,24 @@ pub spec fn Study.group_under(self, code: Str) -> Text? {
   @group_names.names.get(try @layout.groups.get(try @layout.sample_under(code)))
 }
 
+// The samples under a judge's codes, in the order of serving.
+pub spec fn Study.served_to(self, judge: Str) -> [Text?] {
+  seat = @plan.judges.find(judge) else return []
+  @layout.codes_of(seat).map(code => @sample_under(code))
+}
+
+pub spec fn Study.times_at(self, position: Int, sample: Text) -> Int {
+  @plan.judges.count(judge => @served_to(judge).get(position) is some(served) and served == sample)
+}
+
+pub spec fn Study.times_in_all(self, sample: Text) -> Int {
+  @plan.judges.sum(judge => @times_for(judge, sample))
+}
+
+spec fn Study.times_for(self, judge: Str, sample: Text) -> Int {
+  @served_to(judge).count(served => served == sample)
+}
+
 // The judge and code of each serving whose group is open, for the first few judges.
 spec fn Study.opened_servings(self, judge_count: Int) -> [(Text, Text)] {
   if judge_count <= 0 or judge_count > @plan.judges.size { return [] }
