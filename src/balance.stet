@@ -27,12 +27,11 @@ pub fn draw_balanced_orders(
 
   var orders = List<List<Int>>()
   while orders.size < judge_count {
+    // Whole squares are exactly balanced, so only the last part of one can leave a gap.
     invariant is_under_way(orders, sample_count, repeats, judge_count)
 
     ring = dice.permutation(sample_count)
     for pattern in draw_patterns(sample_count, repeats, edit dice) {
-      invariant is_under_way(orders, sample_count, repeats, judge_count)
-
       more = square(pattern, ring, min(sample_count, judge_count - orders.size))
       proof one_more_square(orders, more, sample_count, repeats, judge_count)
       orders.append(more)

@@ -127,8 +127,6 @@ proof fn same_wait(a: Study, b: Study) {
   require look_the_same(a, b)
   claim a.logbook.still_scoring() == b.logbook.still_scoring()
 
-  same_lookups(a, b)
-  prove a.logbook.awaited == b.logbook.awaited
   filter_same(
     a.logbook.awaited,
     judge => a.logbook.stage(judge) == :scoring,

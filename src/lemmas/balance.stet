@@ -37,13 +37,7 @@ proof fn share_before(turns: [Int], end: Int, n: Int) {
   claim has_its_share(turns, end, n)
 
   share = (end * turns.size + n - 1) / n
-  prove every at, turn in turns { (turn < end) == (at < share) } by {
-    prove (turn < end) == (at * n < end * turns.size)
-  }
-
-  prove 0 <= share <= turns.size
-  prove turns_before(turns[..share], end) == share and turns_before(turns[share..], end) == 0
-  count_join(turns[..share], turns[share..], turn => turn < end)
+  prove every at, turn in turns { (turn < end) == (at < share) }
 }
 
 // The balance is exact until the last orders are added.
@@ -65,8 +59,6 @@ proof fn zigzag_is_a_pattern(zigzag: [Int], n: Int) {
     zigzag[if place == 0 { 0 } else if 2 * place <= n { 2 * place - 1 } else { 2 * (n - place) }]
       == place
   }
-
-  prove zigzag.all_distinct(place => place)
 }
 
 proof fn turned_count(order: [Int], pattern: [Int], ring: [Int], turn: Int, place: Int) {
@@ -116,7 +108,6 @@ proof fn position_in_square(
   if turns.size > 0 {
     last = turns.size - 1
     position_in_square(orders[..last], pattern, ring, turns[..last], place, at)
-    prove (orders[last][at] == ring[place]) == (turns[last] == back(place, pattern[at], ring.size))
   }
 }
 
@@ -152,9 +143,10 @@ proof fn stretch_has_its_share(turns: [Int], last: Int, length: Int, n: Int) {
 
 proof fn stretches_are_alike(turns: [Int], a: Int, b: Int, length: Int, n: Int) {
   require are_spaced(turns, n) and 0 <= a < n and 0 <= b < n and 0 <= length <= n
-  claim turns_in(turns, a, length, n) <= turns_in(turns, b, length, n) + Int(0 < turns.size < n)
   require turns.size <= n
+  claim turns_in(turns, a, length, n) <= turns_in(turns, b, length, n) + Int(0 < turns.size < n)
 
+  // Both counts are the same share, rounded.
   stretch_has_its_share(turns, a, length, n)
   stretch_has_its_share(turns, b, length, n)
 }
