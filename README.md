@@ -33,7 +33,7 @@ demo/main.stet is a whole tasting, with each judge's consistency and the log.
 
 | Call | What it does |
 |-|-|
-| `Plan { samples, judges, repeats, alphabet, code_length }` | Each judge gets every sample, and `repeats` more servings. By default a code is three digits, or more if the study needs them. |
+| `Plan { samples, judges, repeats, alphabet, code_length, balanced }` | Each judge gets every sample, and `repeats` more servings. By default a code is three digits, or more if the study needs them, and each judge's order is drawn alone. |
 | `Alphabet("CFHJKMPRTX")` | Takes characters of any script. It refuses common look-alikes, such as 0 with O, unless you pass `allow_look_alikes: true`. It always refuses characters that would merge or change places in print, such as digits with Hebrew letters. |
 | `Study(plan, random)` | Draws a study from at least 16 random bytes. |
 | `sheet(judge)` | Returns the judge's codes, in the order to serve them. |
@@ -41,7 +41,7 @@ demo/main.stet is a whole tasting, with each judge's consistency and the log.
 | `score(judge, code, score, stamp)` | Enters or corrects a score. `unscored(judge)` lists the codes that are left. |
 | `lock(judge, stamp)` | Makes the scores final. If some are missing, it needs `allow_unscored: true`. |
 | `override_lock(judge, reason, stamp)` | Stands in for the lock, and also ends the judge's scoring. |
-| `open_groups(judge, stamp)`, then `open_identities(judge, stamp)` | Open the judge's rows of the key. `stage(judge)` says how far they've got. |
+| `open_groups(judge, stamp)`, then `open_identities(judge, stamp)` | Open the judge's rows of the key. `stage(judge)` says how far they've got. In a balanced study, groups wait until nobody is scoring. |
 | `key()` | Returns the rows that are open. Its `consistency()` gives each judge's mean and widest gap between two scores for one sample. |
 | `key().positions()` | Returns the table of positions, for a report: each group in the key, its sample if any row names it, its opened servings at each position, and their total. |
 | `log()` | Returns who did what, and when. |
@@ -50,6 +50,25 @@ demo/main.stet is a whole tasting, with each judge's consistency and the log.
 Sheets, lists, the key and the table of positions are plain records. They print as tables, and have `csv()` for a spreadsheet. If a study has right-to-left names, such as Hebrew or Arabic ones, print it from `csv()`. In a table, such a name can swap places with the numbers after it, and pull the 3 off a code such as 3AC.
 
 **The package keeps people blind, but can't bind the program that holds the study.** Whoever has the random bytes, a saved study or a copy of the value can open a key of their own, with no trace in yours. Names and times in stamps are taken on trust. The draw uses Stet's SHA-256, which no cryptographer has reviewed.
+
+## Balanced orders
+A sample's score depends on when it's served, and on what came just before. If each order is drawn alone, a small panel may get one sample first many times, and another never. So put `balanced: true` in the plan when you'll compare the samples' scores over the panel, and can wait for the last judge before you open anything. Any plan can be balanced, and its sheets and labeling list stay the same.
+
+| What's counted | Two counts differ by at most | They're equal if |
+|-|-|-|
+| Each sample's servings at one position, repeats included | 1 | the number of judges is a multiple of the number of samples |
+| Each sample's cups | 1 | judges times repeats is a multiple of the number of samples |
+| How often one sample comes straight before another, with no repeats and an even number of samples | 1 | the number of judges is a multiple of the number of samples |
+| The same, with an odd number of samples | 2 | it's a multiple of twice the number of samples |
+
+So six samples come out exact with 6, 12 or 18 judges. Five do with 10 or 20, or with 5 or 15 if neighbors don't matter.
+
+Some judges' rows would give away the orders of the rest, so nobody's groups open until every judge has a lock or an override. Until then, opening the groups of a judge who has finished fails with `:others_still_scoring(judges)`. If someone won't finish, override their lock.
+
+- Neighbors aren't balanced when there are repeats.
+- Judges who compare notes can learn more than without balance. Taken alone, an order is as hard to guess, but one judge's order narrows down the others', and several judges have their twins in the same places.
+- The wait is for the key, and not for the two lists, since the cups have to be prepared first. Someone who signs `override_split` and takes both knows every order.
+- It's the servings that are balanced. If a judge is absent, the scores that are left may not be.
 
 ## The groups' names
 Groups are named from the series A to Z, AA, AB and so on. A name is passed over if it's a word in any sample's name, and the groups take the first names that are left. So samples A, B and C are in groups D, E and F, in a random order. A word is a whole run of letters, of any script, with their accents, so a digit, a space or a sign ends one. Case and invisible characters make no difference. "Recipe a" and "Lot-A2" both rule out A, and "Assam" and "À" don't.
@@ -74,24 +93,30 @@ These hold for every call that returns, in a new study or a loaded one, and take
 - Every judge gets every sample, by the lists and by the opened key, and as many extra servings as the plan asks for.
 - A stamp in a judge's name gets neither list, and a name that has taken both has signed an override.
 
+**Balance**
+- In a balanced study, no sample is under the judges' codes more than once more than another, at any position or in all.
+- Its key has no rows while any judge can still enter a score, and in its log every opening comes after every judge's lock or override. An opening that's refused only for that names just the judges who are still scoring, in the plan's order.
+- With the same random bytes, the sheets and the labeling list are the same with balance as without.
+
 **What stays hidden**
-- Two studies with the same judges, alphabet, codes, cups and log give the same sheets, stages, unscored codes, labeling list and refusals after any series of calls, and their logs stay the same, whatever is under their codes. Their keys differ only if the name of a group or a sample that has been opened does.
+- Two studies with the same judges, alphabet, codes, cups and log, both balanced or both not, give the same sheets, stages, unscored codes, labeling list and refusals after any series of calls, and their logs stay the same, whatever is under their codes. Their keys differ only if the name of a group or a sample that has been opened does.
 - That leaves out the plan, the filling list's rows and a saved study, which are meant to name samples, and how long a call takes. It covers the methods that src/secrecy.stet lists, which are all the others today.
 
 **Calls and the log**
-- A score, a lock, an override or an opening is accepted just when it's signed, is for one of the judges and comes at the right stage. An override also needs a reason, and a score needs a code that, once read, is on that judge's sheet. Reading a typed code is only tested.
+- A score, a lock, an override or an opening is accepted just when it's signed, is for one of the judges and comes at the right stage. In a balanced study, opening groups also needs every judge to have finished. An override also needs a reason, and a score needs a code that, once read, is on that judge's sheet. Reading a typed code is only tested.
 - A lock without `allow_unscored` is accepted only when every code has a score, and a judge's scores never change after their lock or override.
 - Anyone but a judge who signs gets a list, unless they have the other one and no override.
 - A plan is accepted if it has samples and judges with distinct names, enough random bytes, and room for its codes. Working out that room is only tested.
 - Each score, lock, override, opening or list that's accepted adds just its own event to the log. No method changes the draw or removes anything from the log, and one that's refused changes nothing.
-- A study that loads has the saved samples, judges and whole log. That its draw has the saved digest is checked on every load.
+- A study that loads has the saved samples, judges, choice of balance and whole log. That its draw has the saved digest is checked on every load.
 
-The laws that compare calls are in proved.stet and src/secrecy.stet. The rest are claims in src/study.stet, src/groups.stet, src/logbook.stet and src/saving.stet.
+The laws that compare calls are in proved.stet and src/secrecy.stet. The rest are claims in src/study.stet, src/balance.stet, src/groups.stet, src/logbook.stet and src/saving.stet.
 
 ## What's only tested
 - That the draw ends, that it's fair, and that repeats are spread evenly and kept apart.
-- That no digit, rank of a code, cup number or other judge's row hints at a serving's sample or at a repeat, and no group's name at its sample. One test looks for such links in 2,000 studies of one plan.
+- That neighbors are balanced, and that one judge's order in a balanced study is as hard to guess as in any other.
+- That no digit, rank of a code, cup number or other judge's row hints at a serving's sample or at a repeat, and no group's name at its sample. One test looks for such links in 2,000 studies of one plan, which isn't balanced.
 - That codes stay apart in print: an alphabet has no look-alikes, and no characters that merge or change places.
-- Which refusal a call gets, reading typed codes, consistency and printing.
+- Which refusal a call gets in other cases, reading typed codes, consistency, the table of positions and printing.
 - That a saved study loads with the group names that it had, and goes on as if it had never been saved, and that a damaged one is refused.
-- Size: a study of 100,000 servings takes two to eight seconds, from the draw to a reload. Time grows in step with the samples and the judges, but a million repeats for one judge take minutes.
+- Size: a study of 100,000 servings takes one to eight seconds, balanced or not, from the draw to a reload. Time grows in step with the samples and the judges, but a million repeats for one judge take minutes. The table of positions has a cell for each sample at each position, so it grows with their product: printing it takes a tenth of a second for 1,000 samples, and 2 GB of memory for 5,000.

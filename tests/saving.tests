@@ -2,7 +2,7 @@ import blindlabels { Action, Alphabet, Event, KeyRow, Plan, Score, Stamp, Study 
 
 import ../src/archive { Archive }
 import ../src/study { reply_to }
-import ./helpers { Design, force_open, random, signed, tea_plan, tea_study }
+import ./helpers { Design, force_open, open_all, random, signed, tea_plan, tea_study }
 import ./steps { Step }
 
 const first_release: [u8] = embed "first_release.json"
@@ -11,6 +11,10 @@ const lax_alphabet: [u8] = embed "lax_alphabet.json"
 // One study of samples A, B and C, saved by a release that always named its groups from A.
 const abc_locked: [u8] = embed "abc_locked.json"
 const abc_opened: [u8] = embed "abc_opened.json"
+
+// Balanced studies of five judges, with no repeats and with two. Ed is still scoring in both.
+const balanced_plain: [u8] = embed "balanced_plain.json"
+const balanced_repeats: [u8] = embed "balanced_repeats.json"
 
 test "a study that the first release saved still loads" {
   study = Study.load(first_release)
@@ -32,6 +36,19 @@ test "a saved study keeps its groups' names, even if a new one couldn't have the
   expect study.key().rows.map(row => (row.code, row.group))
     == [("992", "A"), ("925", "C"), ("247", "B"), ("343", "C")]
   expect study.save() == abc_opened.trim().utf8()
+}
+
+test "a saved balanced study is drawn the same again, and still waits" {
+  (saved, initials) = each(
+    (balanced_plain, "CAK CKA KCA KAC ACK"),
+    (balanced_repeats, "ACKAC ACAKC CKCAK KAKCA KACKA"),
+  )
+
+  var study = Study.load(saved)
+  expect study.open_groups("Ann", signed("Dee")) fails :others_still_scoring(["Ed"])
+  open_all(edit study)
+  expect study.key().rows.filter_map(row => row.sample?.first_bytes(1)).join("")
+    == initials.replace(" ", "")
 }
 
 test "any name, time and score is kept" (name: Text, at: Moment, score: Score, extra: [u8]) {
