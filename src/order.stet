@@ -20,17 +20,31 @@ pub fn with_repeats(
   repeats: Size,
   edit dice: Dice,
 ) -> List<Int> {
-  proved require turns.size >= 1 and is_shuffle(turns, turns.size) and is_shuffle(order, turns.size)
-  claim result.size == turns.size + repeats and serves_all(result, turns.size)
-  claim every at, sample in turns {
-    result.count_of(sample) == 1 + turns_had(at, repeats, turns.size)
+  require turns.size >= 1
+
+  // As a `proved require`, this would have every importer prove the package's claims again.
+  spec are_shuffles = is_shuffle(turns, turns.size) and is_shuffle(old order, turns.size)
+
+  claim if are_shuffles {
+    result.size == turns.size + repeats and serves_all(result, turns.size)
+  }
+
+  claim if are_shuffles {
+    every at, sample in turns {
+      result.count_of(sample) == 1 + turns_had(at, repeats, turns.size)
+    }
   }
 
   sample_count = turns.size
-  prove every sample in turns { order.count_of(sample) == 1 } by { once_each(order, sample) }
+  proof if are_shuffles {
+    prove every sample in turns { order.count_of(sample) == 1 } by { once_each(order, sample) }
+  }
+
   for done in 0..repeats {
-    invariant every at, sample in turns {
-      order.count_of(sample) == 1 + turns_had(at, done, sample_count)
+    invariant if are_shuffles {
+      every at, sample in turns {
+        order.count_of(sample) == 1 + turns_had(at, done, sample_count)
+      }
     }
 
     sample = turns[done % sample_count]
