@@ -1,7 +1,7 @@
 # Notes
 
 ## Open questions
-1. Should a balanced study refuse `override_split` while a judge can still score? Rule 11 says that nobody is told any sample before then, but the cups have to be filled and labeled first. So the rule is taken to be about the key, and the two lists are given as in any study. Someone who signs that override and takes both can work out every order. Refusing it would keep a coordinator who works alone from using balance.
+None.
 
 ## Rules that must always hold
 1. One misread character, or two neighbors swapped, never turns a code into another code of the study, on the same sheet or on another judge's.
@@ -14,10 +14,10 @@
 8. In a newly drawn study, no group has a name that is a sample's name, or a word in one.
 9. A group's name says nothing of which sample is in it.
 10. In a balanced study, no sample is served at any position, or in all, more than once more than another.
-11. In a balanced study, nobody is told any group or sample while any judge can still score. The lists for preparing the cups are the exception: see the open question.
+11. In a balanced study, nobody is told any group or sample while any judge can still score. The lists for preparing the cups are the exception.
 
 ## Other rules
-- The cups are prepared from two lists. One says which sample goes in each numbered cup, and the other which code replaces each number. Together they're the whole key, so one person gets both only after a recorded override, and a judge gets neither.
+- The cups are prepared from two lists. One says which sample goes in each numbered cup, and the other which code replaces each number. Together they're the whole key, so one person gets both only after a recorded override, and a judge gets neither. A balanced study gives them, and allows that override, as any study does, since a coordinator may work alone.
 - Groups wait for a judge's lock or override, as identities do. They're shared by all judges, so one judge's identities name the groups of every judge whose groups are open.
 - In a balanced study, nobody's groups open until every judge has a lock or an override. An opening that's refused only for that names the judges who are still scoring, in the plan's order. One that any study would refuse gets the same refusal as there.
 - An override ends a judge's scoring.
