@@ -18,6 +18,7 @@ pub type Action =
   | overrode_lock(judge: Text, reason: Text)
   | opened_groups(judge: Text)
   | opened_identities(judge: Text)
+  | unlocked(judge: Text, reason: Text)
 
 pub data Event { stamp: Stamp, action: Action }
 pub Event is Json
@@ -41,5 +42,6 @@ fn describe(action: Action) -> Text {
     :overrode_lock(judge, reason) => "overrode {judge}'s lock: {reason}"
     :opened_groups(judge) => "opened {judge}'s groups"
     :opened_identities(judge) => "opened {judge}'s identities"
+    :unlocked(judge, reason) => "unlocked {judge}'s scores: {reason}"
   }
 }

@@ -4,13 +4,15 @@ import ./event { Action, Event, Score }
 import ./reading { is_blank, name_key }
 import ./refusal { Refusal }
 
-// How far a judge has got. Scoring is closed by a lock or an override.
+// How far a judge has got. Scoring is closed by a lock or an override, until that's taken back.
 pub type Stage = scoring | closed | groups_open | identities_open
 
 pub type Logbook {
   pub readonly events: List<Event> = [],
   pub readonly awaited: List<Text>,  // No groups open until all of these judges are closed.
+  awaited_set: Set<Text>,            // The same, to look one up.
   unfinished: Set<Text>,             // Those of them who are still scoring.
+  has_opening: Bool = false,         // Somebody's groups are open.
   stages: Map<Text, Stage> = Map(),
   scores: Map<(Text, Text), Score> = Map(),  // By judge and code.
 
@@ -117,7 +119,7 @@ pub spec fn last_score(log: [Event], judge: Str, code: Str) -> Score? {
 }
 
 pub fn Logbook.new(awaited: [Text]) -> Logbook {
-  Logbook { awaited: copy awaited, unfinished: Set.of(awaited) }
+  Logbook { awaited: copy awaited, awaited_set: Set.of(awaited), unfinished: Set.of(awaited) }
 }
 
 pub fn Logbook.stage(self, judge: Str) -> Stage { @stages.get(judge) else :scoring }
@@ -169,11 +171,25 @@ pub fn Logbook.add(edit self, event: Event) fails Refusal {
       @stages[judge] = :closed
       _ = @unfinished.swap_remove(judge)
     }
+    :unlocked(judge, reason) => {
+      if is_blank(reason) { fail :no_reason }
+      if @stage(judge) == :scoring { fail :not_locked(judge) }
+
+      // Scores that followed an opening might not be blind.
+      if @are_groups_open(judge) { fail :key_opened(judge) }
+      if @awaited_set.has(judge) {
+        if @has_opening { fail :balanced_key_opened }
+        @unfinished.add(judge)
+      }
+
+      @stages[judge] = :scoring
+    }
     :opened_groups(judge) => match @stage(judge) {
       :scoring => fail :still_scoring(judge)
       :closed => {
         @check_all_finished()
         @stages[judge] = :groups_open
+        @has_opening = true
       }
       :groups_open | :identities_open => fail :already_open(judge)
     }
@@ -197,7 +213,11 @@ pub spec fn Logbook.refusal_of(self, event: Event) -> Refusal? {
       :has_other_list(event.stamp.by)
     :took_labeling_list if @fillers.has(person) and not @excused.has(person) =>
       :has_other_list(event.stamp.by)
-    :overrode_split(reason) | :overrode_lock(_, reason) if is_blank(reason) => :no_reason
+    :overrode_split(reason) | :overrode_lock(_, reason) | :unlocked(_, reason)
+      if is_blank(reason) => :no_reason
+    :unlocked(judge, _) if @stage(judge) == :scoring => :not_locked(judge)
+    :unlocked(judge, _) if @stage(judge) != :closed => :key_opened(judge)
+    :unlocked(judge, _) if @awaited.has(judge) and @has_opening => :balanced_key_opened
     :scored(judge, _, _) | :locked(judge) | :overrode_lock(judge, _) if @stage(judge) != :scoring =>
       :scoring_closed(judge)
     :opened_groups(judge) | :opened_identities(judge) if @stage(judge) == :scoring =>

@@ -14,6 +14,9 @@ pub type Refusal =
   | has_other_list(Text)
   | unsigned
   | no_reason
+  | not_locked(judge: Text)
+  | key_opened(judge: Text)
+  | balanced_key_opened
 
 Refusal is Shown {
   fn text(self) -> Text {
@@ -31,7 +34,10 @@ Refusal is Shown {
       :judge_cannot_prepare(name) => "{name} is a judge, and so can't prepare the cups"
       :has_other_list(name) => "{name} has the other list, and needs an override to have both"
       :unsigned => "the stamp has to say who is acting"
-      :no_reason => "an override needs a reason"
+      :no_reason => "an unlock or an override needs a reason"
+      :not_locked(judge) => "{judge} is still scoring, so there's no lock to take back"
+      :key_opened(judge) => "{judge}'s groups have been opened, so their scores are final"
+      :balanced_key_opened => "a balanced study's scores are final once any groups have been opened"
     }
   }
 }

@@ -15,6 +15,7 @@ pub type Call =
   | score(judge: Text, code: Text, score: Score, stamp: Stamp)
   | lock(judge: Text, stamp: Stamp, allow_unscored: Bool)
   | override_lock(judge: Text, reason: Text, stamp: Stamp)
+  | unlock(judge: Text, reason: Text, stamp: Stamp)
   | open_groups(judge: Text, stamp: Stamp)
   | open_identities(judge: Text, stamp: Stamp)
 
@@ -40,6 +41,7 @@ pub fn reply_to(edit study: Study, call: Call) -> Reply fails nothing {
     :score(judge, code, score, stamp) => study.score(judge, code, score, stamp)
     :lock(judge, stamp, allow_unscored) => study.lock(judge, stamp, allow_unscored)
     :override_lock(judge, reason, stamp) => study.override_lock(judge, reason, stamp)
+    :unlock(judge, reason, stamp) => study.unlock(judge, reason, stamp)
     :open_groups(judge, stamp) => study.open_groups(judge, stamp)
     :open_identities(judge, stamp) => study.open_identities(judge, stamp)
   } catch refusal {

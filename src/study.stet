@@ -212,7 +212,7 @@ pub fn Study.score(edit self, judge: Str, code: Str, score: Score, stamp: Stamp)
   @apply(Event { stamp, action: :scored(judge, @plan.alphabet.normalize(code), score) })
 }
 
-// Makes a judge's scores final. That can't be undone, so a missing score is refused by default.
+// Ends a judge's scoring. An opening makes that final, so a missing score is refused by default.
 pub fn Study.lock(edit self, judge: Str, stamp: Stamp, allow_unscored: Bool = false) fails Refusal {
   claim succeeds
     == (is_signed(stamp)
@@ -247,6 +247,12 @@ pub fn Study.override_lock(edit self, judge: Str, reason: Str, stamp: Stamp) fai
   }
 
   @apply(Event { stamp, action: :overrode_lock(judge, reason) })
+}
+
+// Takes back a judge's lock or override, so that they're scoring again. It's too late once their
+// groups are open, or in a balanced study, anybody's.
+pub fn Study.unlock(edit self, judge: Str, reason: Str, stamp: Stamp) fails Refusal {
+  @apply(Event { stamp, action: :unlocked(judge, reason) })
 }
 
 // Adds a judge's rows to the key, with each serving's group but not its sample. In a balanced
@@ -330,8 +336,8 @@ fn Study.apply(edit self, event: Event) fails Refusal {
   match event.action {
     :took_filling_list | :took_labeling_list | :overrode_split(_) => @check_preparer(event.stamp.by)
     :scored(judge, code, _) => @check_code(judge, code)
-    :locked(judge) | :overrode_lock(judge, _) | :opened_groups(judge) | :opened_identities(judge) =>
-      _ = @seat_of(judge)
+    :locked(judge) | :overrode_lock(judge, _) | :unlocked(judge, _) => _ = @seat_of(judge)
+    :opened_groups(judge) | :opened_identities(judge) => _ = @seat_of(judge)
   }
 
   @logbook.add(event)

@@ -54,7 +54,7 @@ test "a lock waits for every score, unless it's told not to" {
   expect study.stage("Ann") == :closed
 }
 
-test "a lock or an override ends one judge's scoring for good" {
+test "a lock or an override ends one judge's scoring" {
   var study = tea_study()
   if each(true, false) {
     score_and_lock(edit study, "Ann")
