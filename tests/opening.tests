@@ -1,4 +1,4 @@
-import blindlabels { Consistency, Plan, Score, Study }
+import blindlabels { Consistency, Plan, Score, Stage, Study }
 
 import ./helpers { Design, force_open, random, score_and_lock, signed, tea_plan, tea_study }
 
@@ -84,7 +84,7 @@ test "consistency is measured for the judges whose groups are open" {
 }
 
 type Position = Int where 0 <= it < 5
-type Call = score(Position, Score) | lock | override_lock | open_groups | open_identities
+type Call = score(Position, Score) | lock | override_lock | unlock | open_groups | open_identities
 
 fn make(edit study: Study, judge: Str, call: Call) {
   dee = signed("Dee")
@@ -92,27 +92,42 @@ fn make(edit study: Study, judge: Str, call: Call) {
     :score(position, score) => study.score(judge, study.sheet(judge).codes[position], score, dee)
     :lock => study.lock(judge, dee, allow_unscored: true)
     :override_lock => study.override_lock(judge, "why", dee)
+    :unlock => study.unlock(judge, "why", dee)
     :open_groups => study.open_groups(judge, dee)
     :open_identities => study.open_identities(judge, dee)
   }
 }
 
 // The model has a judge take three steps: a lock or an override, the groups, and the identities.
+// An unlock takes back the first, if it's the only one.
 table steps_before(call: Call) -> Int {
+  :unlock          => 1
   :open_groups     => 1
   :open_identities => 2
   _                => 0
 }
 
+// With balance, one judge can't be scoring while the other's groups are open.
+table breaks_balance(call: Call, others_steps: Int) -> Bool {
+  :open_groups | 0     => true
+  :unlock      | 2..=3 => true
+  _            | _     => false
+}
+
 test "any calls in any order show just what a simple model does" (calls: List<(Bool, Call)>) {
-  var study = tea_study(), steps = Map<Text, Int>(), scores = Map<Text, Score>(), accepted = 0
+  balanced = each(false, true)
+  var study = Study(Plan { ..tea_plan(), balanced }, random)
+  var steps = Map<Text, Int>(), scores = Map<Text, Score>(), accepted = 0
   for (is_ann, call) in calls {
-    judge = if is_ann { "Ann" } else { "Bo" }
-    if (steps.get(judge) else 0) == steps_before(call) {
+    (judge, other) = if is_ann { ("Ann", "Bo") } else { ("Bo", "Ann") }
+    if (steps.get(judge) else 0) == steps_before(call)
+        and not (balanced and breaks_balance(call, steps.get(other) else 0)) {
       make(edit study, judge, call)
       accepted += 1
       if call is :score(position, score) {
         scores[study.sheet(judge).codes[position]] = score
+      } else if call == :unlock {
+        steps[judge] = 0
       } else {
         steps.increment(judge)
       }
@@ -123,6 +138,7 @@ test "any calls in any order show just what a simple model does" (calls: List<(B
     var expected = List<(Text, Score?, Bool)>()
     for name in ["Ann", "Bo"] {
       taken = steps.get(name) else 0
+      expect study.stage(name) == Stage.all[taken]
       if taken < 2 { continue }
       for code in study.sheet(name).codes { expected.push((code, scores.get(code), taken == 3)) }
     }

@@ -130,6 +130,20 @@ test "a log that gives a judge a list, or skips the groups, is refused too" {
   )
 }
 
+test "so is a log that unlocks a judge after their opening, or opens one who was unlocked" {
+  unlock = Event { stamp: signed("Dee"), action: :unlocked("Ann", "a slip") }
+  (at, why) = each(
+    (4, "Ann is still scoring, so there's no lock to take back"),
+    (5, "Ann's key stays shut until a lock or an override"),
+    (6, "Ann's groups have been opened, so their scores are final"),
+    (8, "Ann's groups have been opened, so their scores are final"),
+  )
+
+  var archive = Archive.decode(first_release)
+  archive.log.insert(at, unlock)
+  expect Study.load(archive.encode()) fails :impossible(said) and said == why
+}
+
 test "a study that would get another key is refused" {
   var archive = Archive.decode(first_release)
   archive.random[0] ^= 1

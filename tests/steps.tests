@@ -5,7 +5,19 @@ import blindlabels { Score, Stamp, Study }
 import ../src/study { Call }
 
 type Person = first_judge | last_judge | eve | fay | nobody
-type Kind = read | fill | label | excuse | score | score_all | lock | force_lock | override | open
+
+type Kind =
+  | read
+  | fill
+  | label
+  | excuse
+  | score
+  | score_all
+  | lock
+  | force_lock
+  | override
+  | unlock
+  | open
 
 pub data Step {
   kind: Kind,
@@ -30,6 +42,7 @@ pub fn Step.calls(self, study: Study) -> List<Call> {
     :lock => [:lock(judge, stamp, false)]
     :force_lock => [:lock(judge, stamp, true)]
     :override => [:override_lock(judge, "absent", stamp)]
+    :unlock => [:unlock(judge, "a slip", stamp)]
 
     // In this order, each step opens one more stage.
     :open => [:open_identities(judge, stamp), :open_groups(judge, stamp)]

@@ -1,6 +1,6 @@
 // A balanced study's key stays shut until nobody can score.
 
-import blindlabels { Plan, Refusal, Study }
+import blindlabels { Event, Plan, Refusal, Study }
 
 import ../src/archive { Archive }
 import ../src/study { reply_to }
@@ -57,6 +57,17 @@ test "a saved log that opens groups too early is refused, even if the lock comes
   archive.log.truncate(each(2, 3))
   expect Study.load(archive.encode()) fails :impossible(
     "a balanced study's key stays shut until a lock or an override for Bo"
+  )
+}
+
+test "so is one that unlocks a judge after another's opening" {
+  var study = panel(["Ann", "Bo"])
+  close_all(edit study)
+  study.open_groups("Ann", signed("Dee"))
+  var archive = Archive.decode(study.save())
+  archive.log.push(Event { stamp: signed("Dee"), action: :unlocked("Bo", "turned up") })
+  expect Study.load(archive.encode()) fails :impossible(
+    "a balanced study's scores are final once any groups have been opened"
   )
 }
 
