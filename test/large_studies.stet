@@ -28,6 +28,9 @@ pub fn run(samples: Size, judges: Size, repeats: Size, balanced: Bool = false) -
   for judge in plan.judges {
     for code in study.sheet(judge).codes { study.score(judge, code, 5, stamp) }
     study.lock(judge, stamp)
+    study.unlock(judge, "a slip", stamp)
+    study.score(judge, study.sheet(judge).codes[0], 7.5, stamp)
+    study.lock(judge, stamp)
     if not balanced { open(edit study, judge, stamp) }
   }
 
@@ -40,6 +43,7 @@ pub fn run(samples: Size, judges: Size, repeats: Size, balanced: Bool = false) -
     if printed.lines().size != 1 + judges * (samples + repeats) { panic("a serving is missing") }
   }
 
+  if key.rows.count(row => row.score == 7.5) != judges { panic("a correction was lost") }
   if key.consistency().size != judges { panic("a judge wasn't measured") }
 
   // The table has a cell for each sample at each position, so it's left out where that's too many.
