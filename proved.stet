@@ -95,6 +95,20 @@ pub fn no_score_follows_a_balanced_key(
   proof_only(key.rows.is_empty())
 }
 
+// Nobody is unlocked who has a row in the key, and in a balanced study, nobody once it has any.
+pub fn no_unlock_follows_a_key(
+  edit study: Study,
+  judge: Str,
+  reason: Str,
+  stamp: Stamp,
+) -> ProofOnly<Bool> {
+  claim if succeeds { result }
+
+  key = study.key()
+  study.unlock(judge, reason, stamp)
+  proof_only(every row in key.rows { row.judge != judge and not study.plan.balanced })
+}
+
 // Once a judge's groups are open, the key has one row for each of their codes, in the sheet's
 // order.
 pub proof fn the_key_has_every_opened_row(study: Study, judge: Str) {

@@ -22,10 +22,9 @@ pub type Logbook {
   excused: Set<Text> = Set(),
 }
   // The other fields only repeat what the events say.
-  claim every judge: Text {
-    (@stage(judge) != :scoring) == @events.any(event => closes(event.action, judge))
-  }
-
+  claim every judge: Text { (@stage(judge) != :scoring) == is_closed(@events, judge) }
+  claim every judge: Text { @awaited_set.has(judge) == @awaited.has(judge) }
+  claim @has_opening == @events.any(event => event.action is :opened_groups(_))
   claim every judge: Text {
     @unfinished.has(judge) == (@awaited.has(judge) and @stage(judge) == :scoring)
   }
@@ -58,19 +57,17 @@ pub type Logbook {
     }
   }
 
-  // Every opening comes after that judge's lock or override.
+  // Every opening comes after a lock or override of that judge's that hasn't been taken back.
   claim every at, event in @events {
     if event.action is :opened_groups(judge) | :opened_identities(judge) {
-      any earlier in 0..at { closes(@events[earlier].action, judge) }
+      is_closed(@events[..at], judge)
     }
   }
 
-  // It also comes after the lock or override of every judge who is awaited.
+  // It also comes after such a lock or override for every judge who is awaited.
   claim every at, event in @events {
     if event.action is :opened_groups(_) | :opened_identities(_) {
-      every judge in @awaited {
-        any earlier in 0..at { closes(@events[earlier].action, judge) }
-      }
+      every judge in @awaited { is_closed(@events[..at], judge) }
     }
   }
 
@@ -81,14 +78,37 @@ pub type Logbook {
     }
   }
 
-  // No score comes from a judge who could have seen their key.
+  // No score comes from a judge who could have seen their key, and no such judge is unlocked.
   claim every at, event in @events {
-    if event.action is :scored(judge, _, _) {
+    if event.action is :scored(judge, _, _) | :unlocked(judge, _) {
       every earlier in 0..at { not opens(@events[earlier].action, judge) }
     }
   }
 
-pub spec fn closes(action: Action, judge: Str) -> Bool {
+  // For an awaited judge, that goes for anybody's key.
+  claim if @has_opening {
+    every judge in @awaited { @stage(judge) != :scoring }
+  }
+  claim every at, event in @events {
+    if event.action is :scored(judge, _, _) | :unlocked(judge, _) and @awaited.has(judge) {
+      every earlier in 0..at { @events[earlier].action is not :opened_groups(_) }
+    }
+  }
+
+// The log has a lock or an override for the judge, and no unlock after it.
+pub spec fn is_closed(log: [Event], judge: Str) -> Bool {
+  claim if result { log.any(event => closes(event.action, judge)) }
+
+  last = log.last() else return false
+  closes(last.action, judge)
+    or (not unlocks(last.action, judge) and is_closed(log[..log.size - 1], judge))
+}
+
+spec fn unlocks(action: Action, judge: Str) -> Bool {
+  action is :unlocked(name, _) and name == judge
+}
+
+spec fn closes(action: Action, judge: Str) -> Bool {
   action is :locked(name) | :overrode_lock(name, _) and name == judge
 }
 
@@ -128,7 +148,7 @@ pub fn Logbook.are_groups_open(self, judge: Str) -> Bool {
   @stage(judge) is :groups_open | :identities_open
 }
 
-// The awaited judges who have no lock or override.
+// The awaited judges who have no lock or override that still counts.
 pub fn Logbook.still_scoring(self) -> List<Text> {
   @awaited.filter(judge => @stage(judge) == :scoring)
 }
@@ -230,10 +250,12 @@ pub spec fn Logbook.refusal_of(self, event: Event) -> Refusal? {
   }
 }
 
+// A closed judge's scores stay the same, and only a new unlock in the log lets them score again.
 pub spec fn Logbook.keeps_closed_scores(self, earlier: Logbook) -> Bool {
   every judge: Text {
     if earlier.stage(judge) != :scoring {
-      @stage(judge) != :scoring
+      (@stage(judge) != :scoring
+          or (@events.get(earlier.events.size) is some(event) and unlocks(event.action, judge)))
         and every code: Text { @score(judge, code) == earlier.score(judge, code) }
     }
   }

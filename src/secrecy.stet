@@ -91,6 +91,7 @@ pub fn hidden_servings_change_no_reply(edit a: Study, edit b: Study, call: Call)
   prove if were_alike and call is :score(_, _, _, _) { x == y }
   prove if were_alike and call is :lock(_, _, _) { x == y }
   prove if were_alike and call is :override_lock(_, _, _) { x == y }
+  prove if were_alike and call is :unlock(_, _, _) { x == y }
   prove if were_alike and call is :open_groups(_, _) { x == y }
   prove if were_alike and call is :open_identities(_, _) { x == y }
   prove if were_alike { x == y }

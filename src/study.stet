@@ -10,7 +10,7 @@ import ./event { Action, Event, Score, Stamp }
 import ./groups { GroupNames, has_word }
 import ./key { Key, KeyRow }
 import ./layout { Layout, sample_under_code }
-import ./logbook { Logbook, Stage, closes, did, last_score, overrode_split }
+import ./logbook { Logbook, Stage, did, is_closed, last_score, overrode_split }
 import ./plan { Plan, PlanError, are_good_names, can_be_run, min_random_bytes, shape_of }
 import ./reading { is_blank, name_key }
 import ./refusal { Refusal }
@@ -41,7 +41,7 @@ pub type Study {
     }
   }
 
-  // The key never changes, the log only grows, and a lock or an override is final.
+  // The key never changes, the log only grows, and a lock or an override holds until an unlock.
   claim every pub method {
     identical(@plan, old @plan)
       and identical(@layout, old @layout)
@@ -252,6 +252,27 @@ pub fn Study.override_lock(edit self, judge: Str, reason: Str, stamp: Stamp) fai
 // Takes back a judge's lock or override, so that they're scoring again. It's too late once their
 // groups are open, or in a balanced study, anybody's.
 pub fn Study.unlock(edit self, judge: Str, reason: Str, stamp: Stamp) fails Refusal {
+  claim succeeds
+    == (is_signed(stamp)
+      and is_given(reason)
+      and (old self).is_at(judge, :closed)
+      and not (old self).has_opened_balance())
+
+  claim if succeeds {
+    @logged(old self, stamp, :unlocked(judge, reason)) and @is_at(judge, :scoring)
+  }
+
+  claim if fails why {
+    (old self).refusal_of(judge, stamp, :unlocked(judge, reason)) == why
+  }
+
+  // Nobody's scores change, and nobody else's stage.
+  claim every name: Text {
+    (name == judge or @logbook.stage(name) == (old @logbook).stage(name)) and every code: Text {
+      last_score(@log(), name, code) == last_score((old self).log(), name, code)
+    }
+  }
+
   @apply(Event { stamp, action: :unlocked(judge, reason) })
 }
 

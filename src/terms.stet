@@ -16,6 +16,11 @@ spec fn Study.is_waiting(self) -> Bool {
   @plan.balanced and any judge in @plan.judges { @is_at(judge, :scoring) }
 }
 
+// The study is balanced, and somebody's groups have been opened.
+spec fn Study.has_opened_balance(self) -> Bool {
+  @plan.balanced and @log().any(event => event.action is :opened_groups(_))
+}
+
 // The stamp is signed, and not by a judge.
 spec fn Study.is_helper(self, stamp: Stamp) -> Bool {
   is_signed(stamp) and not is_among(stamp.by, @plan.judges)
@@ -43,9 +48,9 @@ spec fn is_among(name: Str, names: [Text]) -> Bool {
   any other in names { name_key(other) == name_key(name) }
 }
 
-// The log has the judge's lock or override, and an opening for all that the row shows.
+// The judge's lock or override stands, and the log has an opening for all that the row shows.
 spec fn is_cleared(row: KeyRow, log: [Event]) -> Bool {
-  log.any(event => closes(event.action, row.judge))
+  is_closed(log, row.judge)
     and log.any(event => event.action == :opened_groups(row.judge))
     and (row.sample is none or log.any(event => event.action == :opened_identities(row.judge)))
 }
