@@ -39,8 +39,9 @@ demo/main.stet is a whole tasting, with each judge's consistency and the log.
 | `sheet(judge)` | Returns the judge's codes, in the order to serve them. |
 | `take_filling_list(stamp)`, `take_labeling_list(stamp)` | Return each cup's sample, and each cup's code. A judge gets neither. To take both, first sign `override_split(reason, stamp)`. |
 | `score(judge, code, score, stamp)` | Enters or corrects a score. `unscored(judge)` lists the codes that are left. |
-| `lock(judge, stamp)` | Makes the scores final. If some are missing, it needs `allow_unscored: true`. |
+| `lock(judge, stamp)` | Ends the judge's scoring. If some scores are missing, it needs `allow_unscored: true`. |
 | `override_lock(judge, reason, stamp)` | Stands in for the lock, and also ends the judge's scoring. |
+| `unlock(judge, reason, stamp)` | Takes back a lock or an override, so the judge can correct scores or enter missing ones, and then needs a new one. It's refused once the judge's groups are open, or in a balanced study, anybody's, so check the scores in `log()` before you open. |
 | `open_groups(judge, stamp)`, then `open_identities(judge, stamp)` | Open the judge's rows of the key. `stage(judge)` says how far they've got. In a balanced study, groups wait until nobody is scoring. |
 | `key()` | Returns the rows that are open. Its `consistency()` gives each judge's mean and widest gap between two scores for one sample. |
 | `key().positions()` | Returns the table of positions, for a report: each group in the key, its sample if any row names it, its opened servings at each position, and their total. |
@@ -63,7 +64,7 @@ A sample's score depends on when it's served, and on what came just before. If e
 
 So six samples come out exact with 6, 12 or 18 judges. Five do with 10 or 20, or with 5 or 15 if neighbors don't matter.
 
-Some judges' rows would give away the orders of the rest, so nobody's groups open until every judge has a lock or an override. Until then, opening the groups of a judge who has finished fails with `:others_still_scoring(judges)`. If someone won't finish, override their lock.
+Some judges' rows would give away the orders of the rest, so nobody's groups open until every judge has a lock or an override. Until then, opening the groups of a judge who has finished fails with `:others_still_scoring(judges)`. If someone won't finish, override their lock. An unlock starts the wait again, and after the first opening nobody can be unlocked.
 
 - Neighbors aren't balanced when there are repeats.
 - Judges who compare notes can learn more than without balance. Taken alone, an order is as hard to guess, but one judge's order narrows down the others', and several judges have their twins in the same places.
@@ -85,7 +86,7 @@ These hold for every call that returns, in a new study or a loaded one, and take
 - With the same random bytes, the sheets and the cups' numbers are the same whatever the samples are, and however many of the servings are repeats. Changing the alphabet or the codes' length changes nobody's servings. That the dice for the two are unrelated is only tested.
 
 **The key and the lists**
-- The key has a row for a judge only if the log has their lock or override, and after it the opening of their groups. It then has one row for each of their codes, in the sheet's order, with the last score that was logged.
+- The key has a row for a judge only if the log has a lock or override of theirs that hasn't been taken back, and after it the opening of their groups. It then has one row for each of their codes, in the sheet's order, with the last score that was logged.
 - Two rows share a group just when they share a sample. A row names its sample just when the judge's identities have been opened, which can only follow their groups.
 - In a newly drawn study, no group has a name that's a word in a sample's name, and no call renames a group.
 - With the same random bytes, each code of a new study is in the group of the same name, whichever order the plan lists its samples in.
@@ -95,7 +96,7 @@ These hold for every call that returns, in a new study or a loaded one, and take
 
 **Balance**
 - In a balanced study, no sample is under the judges' codes more than once more than another, at any position or in all.
-- Its key has no rows while any judge can still enter a score, and in its log every opening comes after every judge's lock or override. An opening that's refused only for that names just the judges who are still scoring, in the plan's order.
+- Its key has no rows while any judge can still enter a score, and in its log every opening comes when every judge has a lock or override that hasn't been taken back. An opening that's refused only for that names just the judges who are still scoring, in the plan's order.
 - With the same random bytes, the sheets and the labeling list are the same with balance as without.
 
 **What stays hidden**
@@ -103,11 +104,13 @@ These hold for every call that returns, in a new study or a loaded one, and take
 - That leaves out the plan, the filling list's rows and a saved study, which are meant to name samples, and how long a call takes. It covers the methods that src/secrecy.stet lists, which are all the others today.
 
 **Calls and the log**
-- A score, a lock, an override or an opening is accepted just when it's signed, is for one of the judges and comes at the right stage. In a balanced study, opening groups also needs every judge to have finished. An override also needs a reason, and a score needs a code that, once read, is on that judge's sheet. Reading a typed code is only tested.
-- A lock without `allow_unscored` is accepted only when every code has a score, and a judge's scores never change after their lock or override.
+- A score, a lock, an override, an unlock or an opening is accepted just when it's signed, is for one of the judges and comes at the right stage. In a balanced study, opening groups also needs every judge to have finished, and an unlock needs nobody's groups to be open. An override or an unlock also needs a reason, and a score needs a code that, once read, is on that judge's sheet. Reading a typed code is only tested.
+- A lock without `allow_unscored` is accepted only when every code has a score, and a judge's scores never change after their lock or override, unless an unlock is logged first.
+- An unlock puts its judge back to scoring, and changes no score, code or order, and no other judge's stage. Its event has who, when and why.
+- No judge is unlocked, or has a score entered, once their groups have been opened, or in a balanced study, once anybody's have.
 - Anyone but a judge who signs gets a list, unless they have the other one and no override.
 - A plan is accepted if it has samples and judges with distinct names, enough random bytes, and room for its codes. Working out that room is only tested.
-- Each score, lock, override, opening or list that's accepted adds just its own event to the log. No method changes the draw or removes anything from the log, and one that's refused changes nothing.
+- Each score, lock, override, unlock, opening or list that's accepted adds just its own event to the log. No method changes the draw or removes anything from the log, and one that's refused changes nothing.
 - A study that loads has the saved samples, judges, choice of balance and whole log. That its draw has the saved digest is checked on every load.
 
 The laws that compare calls are in proved.stet and src/secrecy.stet. The rest are claims in src/study.stet, src/balance.stet, src/groups.stet, src/logbook.stet and src/saving.stet.
