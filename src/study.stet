@@ -173,6 +173,8 @@ fn Study.labeling_rows(self) -> List<LabelingRow> {
     for position, code in @layout.codes_of(seat) {
       invariant rows.map(row => row.cup)
         == @layout.cup_numbers()[..seat * @layout.sheet_size + position]
+
+      // Each row pairs a cup with its own code, on its own judge's sheet.
       invariant every row in rows { @is_true_label(row) }
 
       rows.push(LabelingRow { cup: @layout.cup_number(seat, position), judge, code })
