@@ -79,39 +79,49 @@ Groups are named from the series A to Z, AA, AB and so on. A name is passed over
 - A saved study keeps the group names that it had. If it was saved before this rule, a group may have another sample's name.
 
 ## What's proved
-These hold for every call that returns, in a new study or a loaded one, and take the claims of Stet's own libraries as given. They're about the records that the calls return, and not how those are printed. Which spellings count as one name, what counts as blank, and how a name is split into words are only tested.
+These hold for every call that returns, in a new study or a loaded one, and take the claims of Stet's own libraries as given. They're about the records that the calls return, and not how those are printed. Three gaps are shared by several rules:
+- That the draw is hard to guess is only tested. The proofs would still hold if the cups were numbered in the order of serving, or group A were always the plan's first sample.
+- The rules know a person only by the name in the stamp, so another spelling can pass as another person. Today `O'Neil` and `O’Neil` are two people, and so are `Yıldız` and `YILDIZ`. Which spellings count as one name is only tested.
+- What counts as blank, how a name is split into words and how a typed code is read are only tested too.
 
 **Codes**
 - Any two codes of a study, on one sheet or on two, differ in at least two positions, and swapping neighboring characters never turns one into the other.
-- With the same random bytes, the sheets and the cups' numbers are the same whatever the samples are, and however many of the servings are repeats. Changing the alphabet or the codes' length changes nobody's servings. That the dice for the two are unrelated is only tested.
+- Codes don't depend on what's served. With the same random bytes and as many servings for each judge, the sheets and the labeling list are the same whatever the samples are, and however many of the servings are repeats.
+- Nor does what's served depend on the codes. With the same random bytes, another alphabet or code length changes nobody's servings.
 
 **The key and the lists**
-- The key has a row for a judge only if the log has a lock or override of theirs that hasn't been taken back, and after it the opening of their groups. It then has one row for each of their codes, in the sheet's order, with the last score that was logged.
+- The key has rows for a judge only after a lock or override of theirs that hasn't been taken back, and then the opening of their groups. It then has one row for each of their codes, in the sheet's order, with the last score that was logged.
 - Two rows share a group just when they share a sample. A row names its sample just when the judge's identities have been opened, which can only follow their groups.
-- In a newly drawn study, no group has a name that's a word in a sample's name, and no call renames a group.
-- With the same random bytes, each code of a new study is in the group of the same name, whichever order the plan lists its samples in.
+- In a newly drawn study, no group has a name that's a word in a sample's name. No call on a study renames a group.
+- With the same random bytes, listing the samples in another order leaves each code of a new study in the group of the same name.
 - Each list has every cup once. Following both puts the sample that the key names under each code, and no other.
 - Every judge gets every sample, by the lists and by the opened key, and as many extra servings as the plan asks for.
-- A stamp in a judge's name gets neither list, and a name that has taken both has signed an override.
+- A stamp in a judge's name gets neither list. Any other signed stamp gets one, but a name that has taken one list gets the other only after signing `override_split`.
 
 **Balance**
-- In a balanced study, no sample is under the judges' codes more than once more than another, at any position or in all.
-- Its key has no rows while any judge can still enter a score, and in its log every opening comes when every judge has a lock or override that hasn't been taken back. An opening that's refused only for that names just the judges who are still scoring, in the plan's order.
+- In a balanced study, any two samples' counts of servings differ by one at most, at each position and in all.
+- Its key has no rows while any judge can still enter a score. Nothing is opened until every judge has a lock or override that hasn't been taken back. An opening that's refused only for that names just the judges who are still scoring, in the plan's order.
 - With the same random bytes, the sheets and the labeling list are the same with balance as without.
 
 **What stays hidden**
-- Two studies with the same judges, alphabet, codes, cups and log, both balanced or both not, give the same sheets, stages, unscored codes, labeling list and refusals after any series of calls, and their logs stay the same, whatever is under their codes. Their keys differ only if the name of a group or a sample that has been opened does.
+- Take two studies that differ only in what's under their codes, and make the same calls on both. They give the same sheets, stages, unscored codes, labeling list, refusals and log, and their keys differ only in a group or a sample that has been opened.
 - That leaves out the plan, the filling list's rows and a saved study, which are meant to name samples, and how long a call takes. It covers the methods that src/secrecy.stet lists, which are all the others today.
 
 **Calls and the log**
-- A score, a lock, an override, an unlock or an opening is accepted just when it's signed, is for one of the judges and comes at the right stage. In a balanced study, opening groups also needs every judge to have finished, and an unlock needs nobody's groups to be open. An override or an unlock also needs a reason, and a score needs a code that, once read, is on that judge's sheet. Reading a typed code is only tested.
-- A lock without `allow_unscored` is accepted only when every code has a score, and a judge's scores never change after their lock or override, unless an unlock is logged first.
+- A score, a lock, an override of a lock, an unlock or an opening has to be signed, be for one of the judges and come at the right stage. It's then accepted, unless it lacks one of these:
+  - A score needs a code on that judge's sheet.
+  - A lock needs a score for every code, or `allow_unscored`.
+  - An override or an unlock needs a reason.
+  - In a balanced study, opening groups needs every judge to have finished, and an unlock needs nobody's groups to be open.
+- A judge's scores never change after their lock or override, unless an unlock is logged first.
 - An unlock puts its judge back to scoring, and changes no score, code or order, and no other judge's stage. Its event has who, when and why.
 - No judge is unlocked, or has a score entered, once their groups have been opened, or in a balanced study, once anybody's have.
-- Anyone but a judge who signs gets a list, unless they have the other one and no override.
 - A plan is accepted if it has samples and judges with distinct names, enough random bytes, and room for its codes. Working out that room is only tested.
 - Each score, lock, override, unlock, opening or list that's accepted adds just its own event to the log. No method changes the draw or removes anything from the log, and one that's refused changes nothing.
-- A study that loads has the saved samples, judges, choice of balance and whole log. That its draw has the saved digest is checked on every load.
+
+**Loading**
+- A study that loads has the samples, judges, choice of balance and whole log that were read from the JSON. Every load draws the study again, and checks that draw against a fingerprint in the JSON.
+- Saving, and reading the JSON, are only tested, so it isn't proved that a study comes back as it was saved.
 
 The laws that compare calls are in proved.stet and src/secrecy.stet. The rest are claims in src/study.stet, src/balance.stet, src/groups.stet, src/logbook.stet and src/saving.stet.
 
@@ -119,7 +129,7 @@ The laws that compare calls are in proved.stet and src/secrecy.stet. The rest ar
 - That the draw ends, that it's fair, and that repeats are spread evenly and kept apart.
 - That neighbors are balanced, and that one judge's order in a balanced study is as hard to guess as in any other.
 - That no digit, rank of a code, cup number or other judge's row hints at a serving's sample or at a repeat, and no group's name at its sample. One test looks for such links in 2,000 studies of one plan, which isn't balanced.
-- That codes stay apart in print: an alphabet has no look-alikes, and no characters that merge or change places.
+- That codes stay apart in print: an alphabet has no common look-alikes, and no characters that merge or change places.
 - Which refusal a call gets in other cases, reading typed codes, consistency, the table of positions and printing.
-- That a saved study loads with the group names that it had, and goes on as if it had never been saved, and that a damaged one is refused.
+- That a saved study loads, with the scores, log and group names that it had, and goes on as if it had never been saved, and that a damaged one is refused.
 - Size: a study of 100,000 servings takes one to eight seconds, balanced or not, from the draw to a reload. Time grows in step with the samples and the judges, but a million repeats for one judge take minutes. The table of positions has a cell for each sample at each position, so it grows with their product: printing it takes a tenth of a second for 1,000 samples, and 2 GB of memory for 5,000.
