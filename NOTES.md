@@ -16,6 +16,7 @@
 10. In a balanced study, no sample is served at any position, or in all, more than once more than another.
 11. In a balanced study, nobody is told any group or sample while any judge can still score. The lists for preparing the cups are the exception.
 12. An unlock itself changes no score, code or order, and no other judge's stage.
+13. Under README.md's rules on names, no call gives a judge a list, or anybody both without an override.
 
 ## Other rules
 - The cups are prepared from two lists. One says which sample goes in each numbered cup, and the other which code replaces each number. Together they're the whole key, so one person gets both only after a recorded override, and a judge gets neither. A balanced study gives them, and allows that override, as any study does, since a coordinator may work alone.
@@ -36,11 +37,12 @@
 - An alphabet can't have spaces, invisible characters, characters that merge with their neighbors, or one letter in both cases. In a right-to-left script, such as Hebrew or Arabic, it has to be all letters or all digits, since a mix is reordered in print. A saved study keeps whatever alphabet it was drawn with.
 - Look-alikes are known among digits and Latin, Greek and Cyrillic letters, and between a character and its wide or styled forms. In other scripts, and among signs, the coordinator has to choose with care.
 - A typed code may be in either case, but for Turkish İ and ı, and have spaces around it. A misread one is refused, and never corrected by a guess.
-- A name or a reason needs at least one character that can be seen. Two names that differ only in case, in the kind or number of their spaces, in invisible characters or in how an accent was typed are the same name, in a plan and when a list is taken. A `judge` argument has to be spelled as in the plan.
+- A name or a reason needs at least one character that can be seen. A `judge` argument has to be spelled as in the plan.
 - A score has up to six decimal places, and is within a trillion of zero. The scale is the coordinator's business. A mean gap is rounded to six places, with halves going up.
 - Anyone who signs may enter a score, lock, override a lock, unlock or open the key. So someone with both lists may enter scores, and a judge may unlock themselves, or override or take back another judge's lock. The log shows all of those. Each opening happens once, and so does each lock until it's taken back. A second try is refused.
 - The log is in the order of the calls, even if the stamps' times aren't. It shows scores and codes, but no groups or samples.
 - A study with right-to-left names prints from `csv()`, since in a printed table such a name can swap places with the numbers after it.
 - In CSV, a ' goes before a name or a code that a spreadsheet might change or run. That's any with a digit, such as 036, MAR12 or Lot 4, unless it's a plain number. `score` doesn't take the ' off, so read a filled sheet with `csv.unescape_formula`.
-- A saved study is refused if its content was changed at all, even by reformatting. It's also refused, with the reason, if its samples' or judges' names or its log break a rule above. Loading draws it again, so the draw has to stay the same in later releases.
+- A saved study is refused if its content was changed at all, even by reformatting. It's also refused, with the reason, if its samples' or judges' names or its log break a rule of its edition.
+- A save says which edition of the rules it was drawn under, and one that doesn't is of the first. Loading draws it again and replays its log under that edition, so an edition's draw and its rules on names have to stay the same in later releases.
 - A study in which a group name was passed over is refused by a release that doesn't pass names over, since that would rename its groups. So is a balanced study by a release that has no balance, since that would open it early, and a study with an unlock in its log by a release that has no unlocks.

@@ -52,6 +52,15 @@ Sheets, lists, the key and the table of positions are plain records. They print 
 
 **The package keeps people blind, but can't bind the program that holds the study.** Whoever has the random bytes, a saved study or a copy of the value can open a key of their own, with no trace in yours. Names and times in stamps are taken on trust. The draw uses Stet's SHA-256, which no cryptographer has reviewed.
 
+## Names
+A plan can't have one name twice. Two names are one if they differ only in case, in the kind or number of their spaces, in invisible characters or in how an accent was typed. I, ı, İ and i are one letter, so `Işık` is `IŞIK`. But `Lê` and `Lệ` can share a plan, and so can `1.5%` and `15%`.
+
+For taking a list or overriding the split, only a name's letters and digits count. Spaces, signs, and accents on Latin or Greek letters make no difference, so `O'Neil` is `O’Neil`, and `Ayse Yildiz` is refused if `Ayşe Yıldız` is a judge. Other scripts' marks do, so `राम` isn't `रमा`. Any numeral counts as a digit, such as ② or Ⅳ. A name with no letter or digit, such as `★`, is compared as in a plan.
+
+- **Other spellings still pass as two people:** `Bob` and `Robert`, `Ann Lee` and `Lee, Ann`, `Müller` and `Mueller`, or one name in two scripts or in wide letters. So do `Søren` and `Soren`, since Unicode takes ø, ł and đ for letters of their own. Have everyone sign in one way.
+- Two people whose names count as one also share their lists and their override, so have one of them add an initial or a digit.
+- A study that was saved before these rules loads with the plan and the log that it had, even if they break them. Its later calls follow these rules, and count the lists that were taken before.
+
 ## Balanced orders
 A sample's score depends on when it's served, and on what came just before. If each order is drawn alone, a small panel may get one sample first many times, and another never. So put `balanced: true` in the plan when you'll compare the samples' scores over the panel, and can wait for the last judge before you open anything. Any plan can be balanced, and its sheets and labeling list stay the same.
 
@@ -72,7 +81,7 @@ Some judges' rows would give away the orders of the rest, so nobody's groups ope
 - It's the servings that are balanced. If a judge is absent, the scores that are left may not be.
 
 ## The groups' names
-Groups are named from the series A to Z, AA, AB and so on. A name is passed over if it's a word in any sample's name, and the groups take the first names that are left. So samples A, B and C are in groups D, E and F, in a random order. A word is a whole run of letters, of any script, with their accents, so a digit, a space or a sign ends one. Case and invisible characters make no difference. "Recipe a" and "Lot-A2" both rule out A, and "Assam" and "À" don't.
+Groups are named from the series A to Z, AA, AB and so on. A name is passed over if it's a word in any sample's name, and the groups take the first names that are left. So samples A, B and C are in groups D, E and F, in a random order. A word is a whole run of letters, of any script, with their accents, so a digit, a space or a sign ends one. Case and invisible characters make no difference, and İ and ı count as I. "Recipe a" and "Lot-A2" both rule out A, and "Assam" and "À" don't.
 
 - No rule can foresee every likeness. A sample that's named with a Cyrillic А, or a wide Ａ, doesn't rule out the Latin A.
 - The names that are missing show that some sample has those words, but not which group it's in.
@@ -81,7 +90,7 @@ Groups are named from the series A to Z, AA, AB and so on. A name is passed over
 ## What's proved
 These hold for every call that returns, in a new study or a loaded one, and take the claims of Stet's own libraries as given. They're about the records that the calls return, and not how those are printed. Three gaps are shared by several rules:
 - That the draw is hard to guess is only tested. The proofs would still hold if the cups were numbered in the order of serving, or group A were always the plan's first sample.
-- The rules know a person only by the name in the stamp, so another spelling can pass as another person. Today `O'Neil` and `O’Neil` are two people, and so are `Yıldız` and `YILDIZ`. Which spellings count as one name is only tested.
+- The rules know a person only by the name in the stamp, so another spelling can pass as another person. Which spellings count as one name, or as one person, is only tested.
 - What counts as blank, how a name is split into words and how a typed code is read are only tested too.
 
 **Codes**

@@ -5,9 +5,11 @@ import codec
 import json { Json }
 import sha256
 
+import ./edition { Edition }
 import ./event { Event }
 
 pub data Archive {
+  edition: Edition = :first,
   samples: List<Text>,
   judges: List<Text>,
   repeats: Size,

@@ -1,13 +1,15 @@
 // The record of a study, and the rules on what may follow what. It knows nothing of the key.
 
+import ./edition { Edition, latest }
 import ./event { Action, Event, Score }
-import ./reading { is_blank, name_key }
+import ./reading { is_blank, person_key, spelling_key }
 import ./refusal { Refusal }
 
 // How far a judge has got. Scoring is closed by a lock or an override, until that's taken back.
 pub type Stage = scoring | closed | groups_open | identities_open
 
 pub type Logbook {
+  pub readonly edition: Edition,
   pub readonly events: List<Event> = [],
   pub readonly awaited: List<Text>,  // No groups open until all of these judges are closed.
   awaited_set: Set<Text>,            // The same, to look one up.
@@ -16,9 +18,9 @@ pub type Logbook {
   stages: Map<Text, Stage> = Map(),
   scores: Map<(Text, Text), Score> = Map(),  // By judge and code.
 
-  // Who has taken each list, and who may have both, by `name_key`.
-  fillers: Set<Text> = Set(),
-  labelers: Set<Text> = Set(),
+  // Who has taken each list, by their key in each edition, and who may have both, by `person_key`.
+  fillers: Set<(Edition, Text)> = Set(),
+  labelers: Set<(Edition, Text)> = Set(),
   excused: Set<Text> = Set(),
 }
   // The other fields only repeat what the events say.
@@ -43,17 +45,22 @@ pub type Logbook {
   }
 
   claim every person: Text {
-    @fillers.has(person) == did(@events, person, :took_filling_list)
+    every rules: Edition {
+      @fillers.has((rules, person)) == did(@events, rules, person, :took_filling_list)
+    }
   }
   claim every person: Text {
-    @labelers.has(person) == did(@events, person, :took_labeling_list)
+    every rules: Edition {
+      @labelers.has((rules, person)) == did(@events, rules, person, :took_labeling_list)
+    }
   }
   claim every person: Text { @excused.has(person) == overrode_split(@events, person) }
 
   // Whoever took both lists has an override of their own on record.
-  claim every person: Text {
-    if did(@events, person, :took_filling_list) and did(@events, person, :took_labeling_list) {
-      overrode_split(@events, person)
+  claim every name: Text {
+    if did(@events, @edition, @edition.person_key(name), :took_filling_list)
+        and did(@events, @edition, @edition.person_key(name), :took_labeling_list) {
+      overrode_split(@events, person_key(name))
     }
   }
 
@@ -116,16 +123,16 @@ spec fn opens(action: Action, judge: Str) -> Bool {
   action is :opened_groups(name) | :opened_identities(name) and name == judge
 }
 
-// Here and below, `person` is the `name_key` of a stamp's name.
-pub spec fn did(log: [Event], person: Str, action: Action) -> Bool {
+// Here and below, `person` is the `person_key` of a stamp's name.
+pub spec fn did(log: [Event], rules: Edition, person: Str, action: Action) -> Bool {
   any event in log {
-    event.action == action and name_key(event.stamp.by) == person
+    event.action == action and rules.person_key(event.stamp.by) == person
   }
 }
 
 pub spec fn overrode_split(log: [Event], person: Str) -> Bool {
   any event in log {
-    event.action is :overrode_split(_) and name_key(event.stamp.by) == person
+    event.action is :overrode_split(_) and person_key(event.stamp.by) == person
   }
 }
 
@@ -138,8 +145,13 @@ pub spec fn last_score(log: [Event], judge: Str, code: Str) -> Score? {
   last_score(log[..log.size - 1], judge, code)
 }
 
-pub fn Logbook.new(awaited: [Text]) -> Logbook {
-  Logbook { awaited: copy awaited, awaited_set: Set.of(awaited), unfinished: Set.of(awaited) }
+pub fn Logbook.new(edition: Edition, awaited: [Text]) -> Logbook {
+  Logbook {
+    edition,
+    awaited: copy awaited,
+    awaited_set: Set.of(awaited),
+    unfinished: Set.of(awaited),
+  }
 }
 
 pub fn Logbook.stage(self, judge: Str) -> Stage { @stages.get(judge) else :scoring }
@@ -155,26 +167,27 @@ pub fn Logbook.still_scoring(self) -> List<Text> {
 
 pub fn Logbook.score(self, judge: Str, code: Str) -> Score? { @scores.get((judge, code)) }
 
-pub fn Logbook.add(edit self, event: Event) fails Refusal {
+pub fn Logbook.add(edit self, event: Event, rules: Edition) fails Refusal {
+  require rules == latest or rules == @edition
   claim if succeeds { @events == old @events + [event] } else { identical(self, old self) }
-  claim @keeps_closed_scores(old self) and @awaited == old @awaited
-  claim succeeds == ((old self).refusal_of(event) is none)
-  claim if fails refusal { (old self).refusal_of(event) == refusal }
+  claim @keeps_closed_scores(old self) and @awaited == old @awaited and @edition == old @edition
+  claim succeeds == ((old self).refusal_of(event, rules) is none)
+  claim if fails refusal { (old self).refusal_of(event, rules) == refusal }
 
-  person = name_key(event.stamp.by)
-  if person.is_empty() { fail :unsigned }
+  signer = event.stamp.by
+  if spelling_key(signer).is_empty() { fail :unsigned }
   match event.action {
     :took_filling_list => {
-      if @labelers.has(person) and not @excused.has(person) { fail :has_other_list(event.stamp.by) }
-      @fillers.add(person)
+      if @is_barred(signer, @labelers, rules) { fail :has_other_list(signer) }
+      @fillers.extend(keys_of(signer))
     }
     :took_labeling_list => {
-      if @fillers.has(person) and not @excused.has(person) { fail :has_other_list(event.stamp.by) }
-      @labelers.add(person)
+      if @is_barred(signer, @fillers, rules) { fail :has_other_list(signer) }
+      @labelers.extend(keys_of(signer))
     }
     :overrode_split(reason) => {
       if is_blank(reason) { fail :no_reason }
-      @excused.add(person)
+      @excused.add(person_key(signer))
     }
     :scored(judge, code, score) => {
       @check_scoring(judge)
@@ -225,14 +238,14 @@ pub fn Logbook.add(edit self, event: Event) fails Refusal {
 }
 
 // Why the event can't be added, or none if it can.
-pub spec fn Logbook.refusal_of(self, event: Event) -> Refusal? {
-  person = name_key(event.stamp.by)
-  if person.is_empty() { return :unsigned }
+pub spec fn Logbook.refusal_of(self, event: Event, rules: Edition) -> Refusal? {
+  signer = event.stamp.by
+  if spelling_key(signer).is_empty() { return :unsigned }
+  holder = (rules, rules.person_key(signer))
+  is_excused = @excused.has(person_key(signer))
   match event.action {
-    :took_filling_list if @labelers.has(person) and not @excused.has(person) =>
-      :has_other_list(event.stamp.by)
-    :took_labeling_list if @fillers.has(person) and not @excused.has(person) =>
-      :has_other_list(event.stamp.by)
+    :took_filling_list if @labelers.has(holder) and not is_excused => :has_other_list(signer)
+    :took_labeling_list if @fillers.has(holder) and not is_excused => :has_other_list(signer)
     :overrode_split(reason) | :overrode_lock(_, reason) | :unlocked(_, reason)
       if is_blank(reason) => :no_reason
     :unlocked(judge, _) if @stage(judge) == :scoring => :not_locked(judge)
@@ -259,6 +272,15 @@ pub spec fn Logbook.keeps_closed_scores(self, earlier: Logbook) -> Bool {
         and every code: Text { @score(judge, code) == earlier.score(judge, code) }
     }
   }
+}
+
+// The signer is one of those who have the other list, and hasn't overridden the split.
+fn Logbook.is_barred(self, signer: Str, holders: Set<(Edition, Text)>, rules: Edition) -> Bool {
+  holders.has((rules, rules.person_key(signer))) and not @excused.has(person_key(signer))
+}
+
+fn keys_of(signer: Str) -> List<(Edition, Text)> {
+  Edition.all.map(rules => (rules, rules.person_key(signer)))
 }
 
 fn Logbook.check_scoring(self, judge: Str) fails Refusal {

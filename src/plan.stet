@@ -2,7 +2,7 @@
 
 import ./alphabet { Alphabet }
 import ./codes { shortest_length }
-import ./reading { name_key }
+import ./edition { Edition }
 
 // Shorter codes look like ranks or grades, which sway a judge.
 const usual_code_length = 3
@@ -53,13 +53,13 @@ PlanError is Shown {
 }
 
 // Checks the plan, and leaves its names behind.
-pub fn shape_of(plan: Plan) -> Shape fails PlanError {
-  claim succeeds == can_be_run(plan)
+pub fn shape_of(plan: Plan, edition: Edition) -> Shape fails PlanError {
+  claim succeeds == can_be_run(plan, edition)
 
   if plan.samples.is_empty() { fail :no_samples }
   if plan.judges.is_empty() { fail :no_judges }
-  check_names(plan.samples)
-  check_names(plan.judges)
+  check_names(plan.samples, edition)
+  check_names(plan.judges, edition)
 
   servings =
     Size.of(i128(plan.samples.size + plan.repeats) * plan.judges.size) else fail :too_many_servings
@@ -77,29 +77,29 @@ pub fn shape_of(plan: Plan) -> Shape fails PlanError {
   }
 }
 
-pub spec fn can_be_run(plan: Plan) -> Bool {
+pub spec fn can_be_run(plan: Plan, edition: Edition) -> Bool {
   servings = (plan.samples.size + plan.repeats) * plan.judges.size
   not plan.samples.is_empty()
     and not plan.judges.is_empty()
-    and are_good_names(plan.samples)
-    and are_good_names(plan.judges)
+    and are_good_names(plan.samples, edition)
+    and are_good_names(plan.judges, edition)
     and servings <= 1 << 56
     and if plan.code_length is some(length) { length >= shortest_length(plan.alphabet, servings) }
 }
 
-pub spec fn are_good_names(names: [Text]) -> Bool {
-  (every name in names { not name_key(name).is_empty() }) and every i in 0..names.size {
-    every j in 0..i { name_key(names[i]) != name_key(names[j]) }
+pub spec fn are_good_names(names: [Text], edition: Edition) -> Bool {
+  (every name in names { not edition.name_key(name).is_empty() }) and every i in 0..names.size {
+    every j in 0..i { edition.name_key(names[i]) != edition.name_key(names[j]) }
   }
 }
 
 // Nobody who read the key could tell "Ann" from "ann ", so those count as one name.
-fn check_names(names: [Text]) fails PlanError {
-  claim succeeds == are_good_names(names)
+fn check_names(names: [Text], edition: Edition) fails PlanError {
+  claim succeeds == are_good_names(names, edition)
 
   var seen = Set<Text>()
   for name in names {
-    key = name_key(name)
+    key = edition.name_key(name)
     if key.is_empty() { fail :blank_name }
     if not seen.add(key) { fail :repeated_name(name) }
   }

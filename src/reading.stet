@@ -2,11 +2,49 @@
 
 import unicode
 
+const dot_above = '\u{307}'
+
 // Two names have the same key if they differ only in case, in the kind or number of their spaces,
 // in characters that can't be seen, or in how an accent was typed.
-pub fn name_key(name: Str) -> Text {
+pub fn spelling_key(name: Str) -> Text {
   seen = name.char_list().filter(c => not is_unseen(c)).map(c => if is_gap(c) { ' ' } else { c })
   unicode.name_key(unicode.words(Text.from_chars(seen)).join(" "))
+}
+
+// Like `spelling_key`, but I, ı, İ and i are one letter, since Turkish pairs them another way.
+pub fn name_key(name: Str) -> Text { with_one_i(spelling_key(name)) }
+
+// Like `name_key`, but only letters and digits count, if there are any. Spaces, signs, and accents
+// on Latin or Greek letters come and go as a person signs, where other scripts' marks spell a name.
+pub fn person_key(name: Str) -> Text { letters_and_digits(name_key(name)) }
+
+// The result has each accent as a character of its own.
+fn with_one_i(lower_case: Str) -> Text {
+  var key = "", is_on_i = false
+  for c in unicode.nfd(lower_case).chars {
+    if not is_mark(c) { is_on_i = c is 'i' | 'ı' }
+    if is_on_i and c == dot_above { continue }
+    key.push_char(if c == 'ı' { 'i' } else { c })
+  }
+
+  key
+}
+
+fn letters_and_digits(key: Str) -> Text {
+  if not key.chars.any(is_letter_or_digit) { return key }
+
+  var kept = "", do_accents_count = false
+  for c in key.chars {
+    if is_mark(c) {
+      // An accent that several scripts share goes by the letter that it's on.
+      if do_accents_count or unicode.script(c) is not :inherited | :common { kept.push_char(c) }
+    } else {
+      if is_letter_or_digit(c) { kept.push_char(c) }
+      do_accents_count = is_letter(c) and unicode.script(c) is not :latin | :greek
+    }
+  }
+
+  kept
 }
 
 pub fn word_keys(name: Str) -> List<Text> { words_of(name).map(word => name_key(word)) }
@@ -30,6 +68,13 @@ pub fn leaves_ink(c: Char) -> Bool { not is_gap(c) and not is_unseen(c) }
 
 // Unicode counts the Braille cell with no dots as a symbol.
 fn is_gap(c: Char) -> Bool { c.is_space() or c == '\u{2800}' }
+
+fn is_letter_or_digit(c: Char) -> Bool {
+  is_letter(c) or unicode.category(c) is :decimal_number | :letter_number | :other_number
+}
+
+// Unicode counts a few apostrophes and primes as letters, such as the one in Ukrainian names.
+fn is_letter(c: Char) -> Bool { unicode.is_letter(c) and c is not '\u{2b9}'..='\u{2bf}' }
 
 fn is_mark(c: Char) -> Bool {
   unicode.category(c) is :nonspacing_mark | :spacing_mark | :enclosing_mark

@@ -5,6 +5,7 @@ part of study
 // Returns the whole study as JSON. The key can be worked out from it, so keep it as secret.
 pub fn Study.save(self) -> Text {
   archive = Archive {
+    edition: @edition,
     samples: @plan.samples,
     judges: @plan.judges,
     repeats: @plan.repeats,
@@ -24,6 +25,7 @@ pub fn Study.load(saved: [u8]) -> Study fails LoadError {
   // No event is skipped, and the draw is the one that was saved.
   claim if succeeds and Archive.decode(saved) returns stored {
     result.log() == stored.log
+      and result.edition == stored.edition
       and result.plan.samples == stored.samples
       and result.plan.judges == stored.judges
       and result.plan.balanced == stored.balanced
@@ -36,7 +38,7 @@ pub fn Study.load(saved: [u8]) -> Study fails LoadError {
   // If a later release drew another way, its key would be wrong about the cups that were served.
   if study.draw_digest() != archive.layout_digest { fail :drawn_differently }
   for event in archive.log {
-    study.apply(event) catch e { fail :impossible("{e}") }
+    study.apply(event, rules: study.edition) catch e { fail :impossible("{e}") }
   }
 
   study
@@ -53,7 +55,7 @@ fn draw_again(archive: Archive) -> Study {
   }
 
   // Someone may have worked from the groups' names, so they stay whatever a new study's would be.
-  var study = Study(plan, archive.random)
+  var study = draw(plan, archive.random, archive.edition)
   study.group_names = GroupNames(archive.samples.size, archive.passed_over)
   study
 }

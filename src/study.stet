@@ -6,18 +6,20 @@ import ./alphabet { restore_alphabet }
 import ./archive { Archive, LoadError, digest }
 import ./balance { is_within, servings_at, servings_in_all }
 import ./cups { FillingList, FillingRow, LabelingList, LabelingRow }
+import ./edition { Edition, latest }
 import ./event { Action, Event, Score, Stamp }
 import ./groups { GroupNames, has_word }
 import ./key { Key, KeyRow }
 import ./layout { Layout, sample_under_code }
 import ./logbook { Logbook, Stage, did, is_closed, last_score, overrode_split }
 import ./plan { Plan, PlanError, are_good_names, can_be_run, min_random_bytes, shape_of }
-import ./reading { is_blank, name_key }
+import ./reading { is_blank, name_key, person_key, spelling_key }
 import ./refusal { Refusal }
 import ./sheet { Sheet }
 
 pub type Study {
   pub readonly plan: Plan,
+  edition: Edition,
   seats: Map<Text, Size>,  // A judge's seat is their position in the plan.
   random: List<u8>,
   layout: Layout,
@@ -28,7 +30,8 @@ pub type Study {
   claim @layout.sample_count == @plan.samples.size and @layout.orders.size == @plan.judges.size
   claim @layout.sheet_size == @plan.samples.size + @plan.repeats
   claim @group_names.names.size == @plan.samples.size
-  claim are_good_names(@plan.samples) and are_good_names(@plan.judges)
+  claim are_good_names(@plan.samples, @edition) and are_good_names(@plan.judges, @edition)
+  claim @logbook.edition == @edition
   claim @logbook.awaited == if @plan.balanced { @plan.judges } else { [] }
   claim if @plan.balanced {
     is_within(1, @layout.orders, @layout.sample_count, @layout.sheet_size)
@@ -37,13 +40,14 @@ pub type Study {
   // No list was ever given to a judge, even after an override.
   claim every event in @logbook.events {
     if event.action is :took_filling_list | :took_labeling_list {
-      not is_among(event.stamp.by, @plan.judges)
+      not is_among(event.stamp.by, @plan.judges, @edition)
     }
   }
 
   // The key never changes, the log only grows, and a lock or an override holds until an unlock.
   claim every pub method {
     identical(@plan, old @plan)
+      and @edition == old @edition
       and identical(@layout, old @layout)
       and identical(@group_names, old @group_names)
       and @log().size >= (old self).log().size
@@ -56,24 +60,34 @@ pub type Study {
 // Draws a study. The same plan and bytes always give the same one, so `random` has to be secret,
 // and new for each study.
 pub fn Study.new(take plan: Plan, random: [u8]) -> Study fails PlanError {
-  claim succeeds == (random.size >= 16 and can_be_run(old plan))
+  claim succeeds == (random.size >= 16 and can_be_run(old plan, latest))
   claim if succeeds { identical(result.plan, old plan) and result.log().is_empty() }
+  claim if succeeds { result.edition == latest }
   claim if succeeds {
     every group in result.group_names.names { not has_word(result.plan.samples, name_key(group)) }
   }
 
+  draw(plan, random, latest)
+}
+
+fn draw(take plan: Plan, random: [u8], edition: Edition) -> Study fails PlanError {
   if random.size < min_random_bytes { fail :too_few_random_bytes }
-  layout = Layout.draw(shape_of(plan), random)
+  layout = Layout.draw(shape_of(plan, edition), random)
   group_names = GroupNames(plan.samples.size, plan.samples)
   seats = seats_of(plan.judges)
 
   // In a balanced study, some judges' rows give away the orders of the rest.
-  logbook = if plan.balanced { Logbook(awaited: plan.judges) } else { Logbook(awaited: []) }
-  Study { plan, seats, random: copy random, layout, group_names, logbook }
+  logbook = if plan.balanced {
+    Logbook(edition, awaited: plan.judges)
+  } else {
+    Logbook(edition, awaited: [])
+  }
+
+  Study { plan, edition, seats, random: copy random, layout, group_names, logbook }
 }
 
 fn seats_of(judges: [Text]) -> Map<Text, Size> {
-  proved require are_good_names(judges)
+  proved require judges.all_distinct(judge => judge)
   claim every judge: Text { result.get(judge) == judges.find(judge) }
 
   var seats = Map<Text, Size>()
@@ -193,7 +207,7 @@ pub fn Study.override_split(edit self, reason: Str, stamp: Stamp) fails Refusal 
   claim succeeds == (@is_helper(stamp) and is_given(reason))
   claim if succeeds { @logged(old self, stamp, :overrode_split(reason)) }
   claim if fails why {
-    if is_among(stamp.by, @plan.judges) {
+    if is_among(stamp.by, @plan.judges, latest) {
       why == :judge_cannot_prepare(stamp.by)
     } else {
       why == if is_signed(stamp) { Refusal.no_reason } else { :unsigned }
@@ -352,25 +366,29 @@ pub fn Study.key(self) -> Key {
   Key { rows }
 }
 
-// Every change to a study goes through here.
-fn Study.apply(edit self, event: Event) fails Refusal {
+// Every change to a study goes through here. Only a log that's replayed follows older rules.
+fn Study.apply(edit self, event: Event, rules: Edition = latest) fails Refusal {
+  require rules == latest or rules == @edition
   claim if succeeds { @log() == (old self).log() + [event] } else { identical(self, old self) }
 
   match event.action {
-    :took_filling_list | :took_labeling_list | :overrode_split(_) => @check_preparer(event.stamp.by)
+    :took_filling_list | :took_labeling_list | :overrode_split(_) =>
+      @check_preparer(event.stamp.by, rules)
     :scored(judge, code, _) => @check_code(judge, code)
     :locked(judge) | :overrode_lock(judge, _) | :unlocked(judge, _) => _ = @seat_of(judge)
     :opened_groups(judge) | :opened_identities(judge) => _ = @seat_of(judge)
   }
 
-  @logbook.add(event)
+  @logbook.add(event, rules)
 }
 
-fn Study.check_preparer(self, name: Str) fails Refusal {
-  claim fails == is_among(name, @plan.judges)
+fn Study.check_preparer(self, name: Str, rules: Edition) fails Refusal {
+  claim fails == is_among(name, @plan.judges, rules)
 
-  person = name_key(name)
-  if @plan.judges.any(judge => name_key(judge) == person) { fail :judge_cannot_prepare(name) }
+  person = rules.person_key(name)
+  if @plan.judges.any(judge => rules.person_key(judge) == person) {
+    fail :judge_cannot_prepare(name)
+  }
 }
 
 fn Study.check_code(self, judge: Str, code: Str) fails Refusal {

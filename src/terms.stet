@@ -2,7 +2,7 @@
 
 part of study
 
-spec fn is_signed(stamp: Stamp) -> Bool { not name_key(stamp.by).is_empty() }
+spec fn is_signed(stamp: Stamp) -> Bool { not spelling_key(stamp.by).is_empty() }
 
 spec fn is_given(reason: Str) -> Bool { not is_blank(reason) }
 
@@ -23,19 +23,19 @@ spec fn Study.has_opened_balance(self) -> Bool {
 
 // The stamp is signed, and not by a judge.
 spec fn Study.is_helper(self, stamp: Stamp) -> Bool {
-  is_signed(stamp) and not is_among(stamp.by, @plan.judges)
+  is_signed(stamp) and not is_among(stamp.by, @plan.judges, latest)
 }
 
 // A helper signs, who hasn't taken the other list or else has overridden the split.
 spec fn Study.may_take_list(self, stamp: Stamp, other: Action) -> Bool {
-  person = name_key(stamp.by)
-  @is_helper(stamp) and (not did(@log(), person, other) or overrode_split(@log(), person))
+  person = person_key(stamp.by)
+  @is_helper(stamp) and (not did(@log(), latest, person, other) or overrode_split(@log(), person))
 }
 
 // Why this step in a judge's stages would be refused.
 spec fn Study.refusal_of(self, judge: Str, stamp: Stamp, action: Action) -> Refusal? {
   if not @plan.judges.has(judge) { return :unknown_judge(judge) }
-  @logbook.refusal_of(Event { stamp, action })
+  @logbook.refusal_of(Event { stamp, action }, latest)
 }
 
 // The log is the earlier one, and then this event.
@@ -43,9 +43,9 @@ spec fn Study.logged(self, earlier: Study, stamp: Stamp, action: Action) -> Bool
   @log() == earlier.log() + [Event { stamp, action }]
 }
 
-// One of the names is this one, as a person would read it.
-spec fn is_among(name: Str, names: [Text]) -> Bool {
-  any other in names { name_key(other) == name_key(name) }
+// One of the names is this person's.
+spec fn is_among(name: Str, names: [Text], rules: Edition) -> Bool {
+  any other in names { rules.person_key(other) == rules.person_key(name) }
 }
 
 // The judge's lock or override stands, and the log has an opening for all that the row shows.

@@ -45,6 +45,12 @@ test "a name is passed over if it's a word in any sample's name" {
   }
 }
 
+test "a Turkish i rules out group I" {
+  samples = List.filled_by(8, n => "Lot {n}") + ["Lot {each("İ", "ı")}"]
+  groups = groups_of(with_anns_groups_open(samples))
+  expect groups.has("J") and not groups.has("I")
+}
+
 fn letters() -> List<Text> { "ABCDEFGHIJKLMNOPQRSTUVWXYZ".char_list().map(c => "{c}") }
 
 test "samples A to Z are in groups AA to AZ" {

@@ -58,6 +58,6 @@ test "a name or a reason has to have something to read" {
 
 test "names that read differently stay apart" {
   names: List<Text> = ["Zoe Lee", "Zoë Lee", "ZoeLee", "Zoe-Lee", "Zoe Lee 2", "茶", "🍵", "?"]
-  var study = Study(Plan { samples: names, judges: names[1..], repeats: 0 }, random)
-  expect study.take_filling_list(signed(names[0])).rows.size == 8 * 7
+  var study = Study(Plan { samples: names, judges: names, repeats: 0 }, random)
+  expect study.take_filling_list(signed("Zoe Lee 3")).rows.size == 8 * 8
 }
