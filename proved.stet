@@ -1,7 +1,7 @@
 // Rules that compare several calls. This file is only here for its proofs.
 
 import ./src/alphabet { Alphabet }
-import ./src/codes { are_apart }
+import ./src/codes { are_apart, turns_into }
 import ./src/event { Score, Stamp }
 import ./src/groups { names_ignore_the_order }
 import ./src/plan { Plan }
@@ -16,6 +16,26 @@ pub proof fn no_slip_gives_another_code(study: Study, judge: Str, i: Size, other
   claim if study.sheet(judge) returns a and study.sheet(other) returns b {
     if i < a.codes.size and j < b.codes.size {
       are_apart(utf8_chars(a.codes[i]), utf8_chars(b.codes[j]))
+    }
+  }
+}
+
+// With the default alphabet, no code of a new study is another of its codes upside down.
+pub proof fn no_turn_gives_another_code(
+  plan: Plan,
+  random: [u8],
+  judge: Str,
+  i: Size,
+  other: Str,
+  j: Size,
+) {
+  require plan.alphabet.chars == ['0', '1', '2', '3', '4', '5', '6', '7', '8', '9']
+  require judge != other or i != j
+  claim if Study.new(plan, random) returns study
+      and study.sheet(judge) returns a
+      and study.sheet(other) returns b {
+    if i < a.codes.size and j < b.codes.size {
+      not turns_into(utf8_chars(a.codes[i]), utf8_chars(b.codes[j]))
     }
   }
 }

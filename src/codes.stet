@@ -27,6 +27,17 @@ pub spec fn are_all_apart(codes: [Text]) -> Bool {
   }
 }
 
+// Turned over, the first code reads as the second.
+pub spec fn turns_into(a: [Int], b: [Int]) -> Bool {
+  a.size == b.size and every i in 0..a.size { is_upside_down(a[i], b[a.size - 1 - i]) }
+}
+
+spec fn is_upside_down(a: Int, b: Int) -> Bool {
+  (a == b and (a == '0' or a == '1' or a == '8'))
+    or (a == '6' and b == '9')
+    or (a == '9' and b == '6')
+}
+
 // Returns the fewest characters that leave room for this many codes.
 pub fn shortest_length(alphabet: Alphabet, count: Size) -> Int {
   claim result >= 1

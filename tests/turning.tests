@@ -1,6 +1,6 @@
 // On a round lid, a code may be read upside down.
 
-import blindlabels { Plan, Study }
+import blindlabels { Alphabet, Plan, Study }
 
 import ./helpers { random, tea_plan }
 
@@ -36,4 +36,40 @@ test "four hold 905" {
   }
 
   expect codes_of(Study(lots(906), random)).all(code => code.size == 5)
+}
+
+const upside_down: Map<Char, Char> =
+  Map.of_pairs([('0', '0'), ('1', '1'), ('6', '9'), ('8', '8'), ('9', '6')])
+
+// The codes that turn into another one. A code that doesn't turn over comes out too short to match.
+fn turning_codes(study: Study) -> List<Text> {
+  codes = Set.of(codes_of(study))
+  codes
+    .filter(code => {
+      turned = Text.from_chars(code.char_list().reversed().filter_map(c => upside_down.get(c)))
+      turned != code and codes.has(turned)
+    })
+    .keys()
+}
+
+type Servings = Int where 1 <= it <= 300
+type Judges = Int where 1 <= it <= 3
+
+test "no default code is another upside down, on any sheet" (
+  servings: Servings,
+  judges: Judges,
+  seed: u32,
+) {
+  plan = Plan { ..lots(1), judges: List.filled_by(judges, n => "Judge {n}"), repeats: servings - 1 }
+  expect turning_codes(Study(plan, seed.zero_pad(16))) == []
+}
+
+test "nor is one when five digits are full" {
+  study = Study(Plan { ..lots(1), repeats: 9081 }, random)
+  expect turning_codes(study) == [] and codes_of(study)[0].size == 5
+}
+
+test "another alphabet keeps all of its codes" {
+  study = Study(Plan { ..lots(91), alphabet: Alphabet("0123456798") }, random)
+  expect codes_of(study).all(code => code.size == 3)
 }
