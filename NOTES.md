@@ -17,6 +17,7 @@
 11. In a balanced study, nobody is told any group or sample while any judge can still score. The lists for preparing the cups are the exception.
 12. An unlock itself changes no score, code or order, and no other judge's stage.
 13. Under README.md's rules on names, no call gives a judge a list, or anybody both without an override.
+14. With the default alphabet, no code of a new study is another of its codes upside down.
 
 ## Other rules
 - The cups are prepared from two lists. One says which sample goes in each numbered cup, and the other which code replaces each number. Together they're the whole key, so one person gets both only after a recorded override, and a judge gets neither. A balanced study gives them, and allows that override, as any study does, since a coordinator may work alone.
@@ -32,7 +33,8 @@
 - With three or more samples, none is served twice in a row. With two the order is free, since taking turns would give the repeats away.
 - Keeping twins apart hints at which servings are repeats, though not at their sample. With three samples and one repeat, each end of the sheet has a twin two times in three.
 - Whoever filled the cups may be able to name groups by their sizes, once every judge's groups are open. A plan avoids that if `repeats` is a multiple of the number of samples. A balanced one also does if `repeats` times the number of judges is.
-- A code's last character is a check character, so three digits hold 91 codes and four hold 909. A `code_length` that's too short is refused, with the shortest that would do.
+- A code's last character is a check character, so with ten characters, three hold 91 codes and four hold 909, or a few less in the default alphabet. A `code_length` that's too short is refused, with the shortest that would do.
+- If a code that's drawn is an earlier one upside down, just that code is drawn again. A code that turns into itself, or into something that isn't a code of the study, is kept.
 - Codes are random, so an alphabet with vowels may spell words.
 - An alphabet can't have spaces, invisible characters, characters that merge with their neighbors, or one letter in both cases. In a right-to-left script, such as Hebrew or Arabic, it has to be all letters or all digits, since a mix is reordered in print. A saved study keeps whatever alphabet it was drawn with.
 - Look-alikes are known among digits and Latin, Greek and Cyrillic letters, and between a character and its wide or styled forms. In other scripts, and among signs, the coordinator has to choose with care.

@@ -52,6 +52,11 @@ Sheets, lists, the key and the table of positions are plain records. They print 
 
 **The package keeps people blind, but can't bind the program that holds the study.** Whoever has the random bytes, a saved study or a copy of the value can open a key of their own, with no trace in yours. Names and times in stamps are taken on trust. The draw uses Stet's SHA-256, which no cryptographer has reviewed.
 
+## Codes upside down
+On a round lid, 896 can be read as 968. So with the default alphabet, no code of a new study is another of its codes turned over. Only codes made wholly of 0, 1, 6, 8 and 9 turn over: they reverse, and 6 and 9 swap. That leaves room for 90 codes of three digits, and 905 of four.
+
+Other alphabets get no such check, even if they have these digits, and nor does a study that was saved before this rule. `Alphabet("0123456789")` is the default alphabet, but the same digits in another order aren't.
+
 ## Names
 A plan can't have one name twice. Two names are one if they differ only in case, in the kind or number of their spaces, in invisible characters or in how an accent was typed. I, ı, İ and i are one letter, so `Işık` is `IŞIK`. But `Lê` and `Lệ` can share a plan, and so can `1.5%` and `15%`.
 
@@ -95,6 +100,7 @@ These hold for every call that returns, in a new study or a loaded one, and take
 
 **Codes**
 - Any two codes of a study, on one sheet or on two, differ in at least two positions, and swapping neighboring characters never turns one into the other.
+- With the default alphabet, no code of a new study is another of its codes upside down.
 - Codes don't depend on what's served. With the same random bytes and as many servings for each judge, the sheets and the labeling list are the same whatever the samples are, and however many of the servings are repeats.
 - Nor does what's served depend on the codes. With the same random bytes, another alphabet or code length changes nobody's servings.
 

@@ -8,6 +8,15 @@ part lemmas/codes
 
 import ./alphabet { Alphabet }
 import ./dice { Dice }
+import ./edition { Edition, latest }
+
+// How many default codes one digit holds, then two, and so on, if a study may have just one of each
+// pair that turn into each other. The last is more than a list can hold.
+const upright_room: List<Int> = [
+  1, 9, 90, 905, 9_082, 90_827, 908_782, 9_089_311, 90_900_963, 909_050_402, 9_090_704_367,
+  90_908_090_745, 909_085_851_989, 9_090_883_831_007, 90_908_964_871_804, 909_090_277_907_365,
+  9_090_905_938_368_865, 90_909_075_145_543_477,
+]
 
 // Two codes differ in at least two positions, and no swap of neighbors turns the first into the
 // second.
@@ -38,10 +47,24 @@ spec fn is_upside_down(a: Int, b: Int) -> Bool {
     or (a == '9' and b == '6')
 }
 
+pub spec fn are_all_upright(codes: [Text]) -> Bool {
+  every i in 0..codes.size {
+    every j in 0..codes.size {
+      i == j or not turns_into(utf8_chars(codes[i]), utf8_chars(codes[j]))
+    }
+  }
+}
+
+// Whether codes have to stay apart when they're turned over.
+pub fn minds_turning(alphabet: Alphabet, edition: Edition) -> Bool {
+  edition != :first and alphabet.chars == Alphabet.digits().chars
+}
+
 // Returns the fewest characters that leave room for this many codes.
-pub fn shortest_length(alphabet: Alphabet, count: Size) -> Int {
+pub fn shortest_length(alphabet: Alphabet, count: Size, edition: Edition = latest) -> Int {
   claim result >= 1
 
+  if minds_turning(alphabet, edition) { return 1 + upright_room.count(room => room < count) }
   base = alphabet.chars.size
 
   // A body is a code without its check digit.
@@ -61,10 +84,17 @@ pub fn shortest_length(alphabet: Alphabet, count: Size) -> Int {
   length
 }
 
-// Every list of `count` different codes is equally likely.
-pub fn draw_codes(alphabet: Alphabet, length: Size, count: Size, edit dice: Dice) -> List<Text> {
-  require length >= shortest_length(alphabet, count)
+// Every list of `count` different codes is equally likely, until any that turn over are replaced.
+pub fn draw_codes(
+  alphabet: Alphabet,
+  length: Size,
+  count: Size,
+  edit dice: Dice,
+  edition: Edition = latest,
+) -> List<Text> {
+  require length >= shortest_length(alphabet, count, edition)
   claim result.size == count and are_all_apart(result)
+  claim if minds_turning(alphabet, edition) { are_all_upright(result) }
 
   base = alphabet.chars.size
   var drawn = Set<List<Int>>()
@@ -74,7 +104,39 @@ pub fn draw_codes(alphabet: Alphabet, length: Size, count: Size, edit dice: Dice
     if try_code(base, length, edit dice) is some(digits) { drawn.add(digits) }
   }
 
+  if minds_turning(alphabet, edition) { drawn = made_upright(drawn, length, edit dice) }
   spell_all(drawn.keys(), alphabet, length)
+}
+
+// Replaces each code that's an earlier one upside down. The others stay, and keep their places.
+fn made_upright(drawn: Set<List<Int>>, length: Size, edit dice: Dice) -> Set<List<Int>> {
+  var kept = Set<List<Int>>()
+  for original in drawn {
+    var code = original
+    while has_either_way(kept, code) or (code != original and has_either_way(drawn, code)) {
+      if try_code(10, length, edit dice) is some(other) { code = other }
+    }
+
+    kept.add(code)
+  }
+
+  kept
+}
+
+fn has_either_way(codes: Set<List<Int>>, code: [Int]) -> Bool {
+  codes.has(code) or codes.has(turned(code))
+}
+
+fn turned(code: [Int]) -> List<Int> { code.reversed().map(digit => turned_digit(digit)) }
+
+// What a digit reads as upside down. Most read as no digit, and so as no part of a code.
+table turned_digit(digit: Int) -> Int {
+  0    => 0
+  1    => 1
+  6    => 9
+  8    => 8
+  9    => 6
+  else => -1
 }
 
 // Draws all but the last digit, and returns none if the alphabet lacks the one that has to follow.

@@ -45,5 +45,48 @@ test "the shortest length grows exactly when the codes run out" {
   expect shortest_length(first_letters(base), found.size + 1) > length
 }
 
-expect shortest_length(Alphabet.digits(), 91) == 3 and shortest_length(Alphabet.digits(), 92) == 4
+expect shortest_length(Alphabet.digits(), 90) == 3 and shortest_length(Alphabet.digits(), 91) == 4
+
+expect shortest_length(Alphabet.digits(), 91, :first) == 3
+  and shortest_length(Alphabet.digits(), 92, :first) == 4
+
+expect shortest_length(Alphabet.digits(), 1 << 56) == 18
 expect shortest_length(Alphabet("01"), 1 << 56) == 58
+
+// Counts the codes whose turned form is a code too, or with `is_own`, is the same code. It fills in
+// the digits from both ends, and keeps only the two checksums.
+fn turning_count(length: Size, is_own: Bool) -> Int {
+  turns = [(0, 0), (1, 1), (6, 9), (8, 8), (9, 6)]
+  var ways = Map.of_pairs([((0, 0), 1)])
+  for low in 0..(length + 1) / 2 {
+    high = length - 1 - low
+    var next = Map<(Int, Int), Int>()
+    for (a, turned_a) in turns {
+      for (b, turned_b) in turns {
+        if (is_own and b != turned_a) or (low == high and a != b) { continue }
+        weight = if low == high { 0 } else { 1 << high }
+        for (sum, turned_sum), count in ways {
+          sums = (
+            (sum + a * (1 << low) + b * weight) % 11,
+            (turned_sum + turned_b * (1 << low) + turned_a * weight) % 11,
+          )
+
+          next.get_or_insert(sums, 0) += count
+        }
+      }
+    }
+
+    ways = next
+  }
+
+  ways.get((1, 1)) else 0
+}
+
+test "the default alphabet has room for all of its codes, but for one of each turning pair" {
+  var codes = 0
+  for at, room in upright_room {
+    codes = 10.pow(at) - codes
+    pairs = (turning_count(at + 1, is_own: false) - turning_count(at + 1, is_own: true)) / 2
+    expect room == codes - pairs
+  }
+}

@@ -4,8 +4,9 @@ import json
 
 import ./alphabet { Alphabet }
 import ./balance { draw_balanced_orders, is_within }
-import ./codes { are_all_apart, are_apart, draw_codes }
+import ./codes { are_all_apart, are_all_upright, are_apart, draw_codes, minds_turning }
 import ./dice { Dice, is_shuffle }
+import ./edition { Edition }
 import ./order { draw_order, serves_all }
 import ./plan { Shape }
 
@@ -32,7 +33,8 @@ pub fn Layout.draw(shape: Shape, random: [u8]) -> Layout {
   require shape.sample_count >= 1
   claim result.sample_count == shape.sample_count and result.orders.size == shape.judge_count
   claim result.sheet_size == shape.sample_count + shape.repeats
-  claim result.codes == codes_for(shape.alphabet, shape.code_length, result.codes.size, random)
+  claim result.codes
+    == codes_for(shape.alphabet, shape.code_length, result.codes.size, shape.edition, random)
   claim result.orders
     == orders_for(shape.sample_count, shape.repeats, shape.judge_count, shape.balanced, random)
   claim result.cups == cups_for(result.codes.size, random)
@@ -41,7 +43,13 @@ pub fn Layout.draw(shape: Shape, random: [u8]) -> Layout {
   }
 
   sheet_size = shape.sample_count + shape.repeats
-  codes = codes_for(shape.alphabet, shape.code_length, shape.judge_count * sheet_size, random)
+  codes = codes_for(
+    shape.alphabet,
+    shape.code_length,
+    shape.judge_count * sheet_size,
+    shape.edition,
+    random,
+  )
   orders = orders_for(shape.sample_count, shape.repeats, shape.judge_count, shape.balanced, random)
 
   var owners = Map<Text, Size>()
@@ -55,11 +63,18 @@ pub fn Layout.draw(shape: Shape, random: [u8]) -> Layout {
 }
 
 // The codes have dice of their own, and aren't told what's served under them.
-fn codes_for(alphabet: Alphabet, length: Size, count: Size, random: [u8]) -> List<Text> {
+fn codes_for(
+  alphabet: Alphabet,
+  length: Size,
+  count: Size,
+  edition: Edition,
+  random: [u8],
+) -> List<Text> {
   claim result.size == count and are_all_apart(result)
+  claim if minds_turning(alphabet, edition) { are_all_upright(result) }
 
   var dice = Dice(random, "codes")
-  draw_codes(alphabet, length, count, edit dice)
+  draw_codes(alphabet, length, count, edit dice, edition)
 }
 
 fn cups_for(count: Size, random: [u8]) -> List<Int> {

@@ -27,6 +27,7 @@ pub data Shape {
   alphabet: Alphabet,
   code_length: Size,
   balanced: Bool,
+  edition: Edition,
 }
 
 pub type PlanError =
@@ -63,7 +64,7 @@ pub fn shape_of(plan: Plan, edition: Edition) -> Shape fails PlanError {
 
   servings =
     Size.of(i128(plan.samples.size + plan.repeats) * plan.judges.size) else fail :too_many_servings
-  shortest = shortest_length(plan.alphabet, servings)
+  shortest = shortest_length(plan.alphabet, servings, edition)
   code_length = plan.code_length else max(shortest, usual_code_length)
   if code_length < shortest { fail :codes_too_short(shortest) }
 
@@ -74,6 +75,7 @@ pub fn shape_of(plan: Plan, edition: Edition) -> Shape fails PlanError {
     alphabet: plan.alphabet,
     code_length,
     balanced: plan.balanced,
+    edition,
   }
 }
 
@@ -84,7 +86,9 @@ pub spec fn can_be_run(plan: Plan, edition: Edition) -> Bool {
     and are_good_names(plan.samples, edition)
     and are_good_names(plan.judges, edition)
     and servings <= 1 << 56
-    and if plan.code_length is some(length) { length >= shortest_length(plan.alphabet, servings) }
+    and if plan.code_length is some(length) {
+      length >= shortest_length(plan.alphabet, servings, edition)
+    }
 }
 
 pub spec fn are_good_names(names: [Text], edition: Edition) -> Bool {

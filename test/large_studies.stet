@@ -6,7 +6,7 @@ fn main() {
   _ = run(samples: 400, judges: 200, repeats: 100)
   _ = run(samples: 8, judges: 10_000, repeats: 2)
   _ = run(samples: 3, judges: 1, repeats: 100_000)
-  _ = run(samples: 90_909, judges: 1, repeats: 0)  // This uses every code of six digits.
+  _ = run(samples: 90_827, judges: 1, repeats: 0)  // This uses every code of six digits.
 }
 
 // Returns how long it took.

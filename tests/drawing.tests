@@ -30,10 +30,10 @@ test "a study has the sheets of one that serves a single sample throughout" (des
 fn code_length(plan: Plan) -> Int { Study(plan, random).sheet("Ann").codes[0].char_count() }
 
 test "codes have three characters, unless the plan needs or asks for another length" {
-  full = Plan { samples: ["Assam"], judges: ["Ann"], repeats: 90 }
+  full = Plan { samples: ["Assam"], judges: ["Ann"], repeats: 89 }
   expect code_length(Plan { ..full, repeats: 0 }) == 3
   expect code_length(full) == 3
-  expect code_length(Plan { ..full, repeats: 91 }) == 4
+  expect code_length(Plan { ..full, repeats: 90 }) == 4
   expect code_length(Plan { ..full, alphabet: Alphabet("ЖЯ") }) == 9
   expect code_length(Plan { ..full, code_length: 40 }) == 40
   expect code_length(Plan { ..full, repeats: 8, code_length: 2 }) == 2

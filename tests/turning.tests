@@ -2,6 +2,8 @@
 
 import blindlabels { Alphabet, Plan, Study }
 
+import ../src/codes { draw_codes, shortest_length }
+import ../src/dice { Dice }
 import ./helpers { random, tea_plan }
 
 fn codes_of(study: Study) -> List<Text> {
@@ -41,15 +43,14 @@ test "four hold 905" {
 const upside_down: Map<Char, Char> =
   Map.of_pairs([('0', '0'), ('1', '1'), ('6', '9'), ('8', '8'), ('9', '6')])
 
-// The codes that turn into another one. A code that doesn't turn over comes out too short to match.
+// A code that doesn't turn over comes out too short to match another.
+fn turned_over(code: Str) -> Text {
+  Text.from_chars(code.char_list().reversed().filter_map(c => upside_down.get(c)))
+}
+
 fn turning_codes(study: Study) -> List<Text> {
   codes = Set.of(codes_of(study))
-  codes
-    .filter(code => {
-      turned = Text.from_chars(code.char_list().reversed().filter_map(c => upside_down.get(c)))
-      turned != code and codes.has(turned)
-    })
-    .keys()
+  codes.keys().filter(code => turned_over(code) != code and codes.has(turned_over(code)))
 }
 
 type Servings = Int where 1 <= it <= 300
@@ -67,6 +68,19 @@ test "no default code is another upside down, on any sheet" (
 test "nor is one when five digits are full" {
   study = Study(Plan { ..lots(1), repeats: 9081 }, random)
   expect turning_codes(study) == [] and codes_of(study)[0].size == 5
+}
+
+test "a study has the codes that it had before the rule, but for those that turned" (
+  servings: Servings,
+  seed: u32,
+) {
+  length = shortest_length(Alphabet.digits(), servings)
+  var dice = Dice(seed.zero_pad(16), "codes")
+  before = draw_codes(Alphabet.digits(), length, servings, edit dice, :first)
+  plan = Plan { ..lots(1), repeats: servings - 1, code_length: length }
+  for at, code in codes_of(Study(plan, seed.zero_pad(16))) {
+    expect (code != before[at]) == before[..at].has(turned_over(before[at]))
+  }
 }
 
 test "another alphabet keeps all of its codes" {
