@@ -88,6 +88,32 @@ test "two samples can be balanced, and so can one" (seed: u32) {
   expect orders_of(balanced(samples: 1, judges: 1, repeats: 0, seed)) == [["Lot 1"]]
 }
 
+fn triangle_orders(judges: Size) -> List<List<Text>> {
+  plan = Plan {
+    samples: ["Old", "New"],
+    judges: List.filled_by(judges, n => "Judge {n + 1}"),
+    repeats: 1,
+    balanced: true,
+  }
+
+  orders_of(Study(plan, "0000000000000016"))
+}
+
+test "6 judges get the six orders of a triangle test, and the odd cup twice at each position" {
+  orders = triangle_orders(6)
+  expect Set.of(orders).size == 6
+  for at in 0..3 {
+    expect orders.count(order => order.count(sample => sample == order[at]) == 1) == 2
+  }
+}
+
+test "8 judges get two of them twice, and each sample four times at each position" {
+  orders = triangle_orders(8)
+  counts = Set.of(orders).keys().map(order => orders.count(other => other == order))
+  expect counts.sorted() == [1, 1, 1, 1, 2, 2]
+  for at in 0..3 { expect orders.count(order => order[at] == "Old") == 4 }
+}
+
 test "the plan's order of judges and of samples gives no hint" {
   plan = Plan { ..tea_plan(), judges: ["Ann", "Bo", "Cy"], repeats: 0, balanced: true }
   var counts = Map<(Int, List<Text>), Int>(), follows = 0
