@@ -24,6 +24,7 @@ pub fn draw_balanced_orders(
   }
 
   claim is_within(1, result, sample_count, sample_count + repeats)
+  claim if sample_count == 2 and repeats == 1 { are_triangles_even(result) }
 
   var orders = List<List<Int>>()
   while orders.size < judge_count {
@@ -127,4 +128,27 @@ spec fn is_close(slack: Int, orders: [List<Int>], a: Int, b: Int, sheet_size: In
   servings_in_all(orders, a) <= servings_in_all(orders, b) + slack and every at in 0..sheet_size {
     servings_at(orders, at, a) <= servings_at(orders, at, b) + slack
   }
+}
+
+// No order of a triangle test is served more than once more than another.
+pub spec fn are_triangles_even(orders: [List<Int>]) -> Bool {
+  opaque
+  every odd_a in 0..2 {
+    every at_a in 0..3 {
+      every odd_b in 0..2 {
+        every at_b in 0..3 {
+          triangles(orders, odd_a, at_a) <= triangles(orders, odd_b, at_b) + 1
+        }
+      }
+    }
+  }
+}
+
+// How many of the orders have this sample at this position, and nowhere else.
+pub spec fn triangles(orders: [List<Int>], odd: Int, position: Int) -> Int {
+  orders.count(order => is_odd_cup(order, odd, position))
+}
+
+spec fn is_odd_cup(order: [Int], sample: Int, position: Int) -> Bool {
+  every at in 0..3 { (order.get(at) == sample) == (at == position) }
 }

@@ -80,6 +80,17 @@ test "so has a larger one" (sample_count: SampleCount, judge_count: JudgeCount, 
   expect_balanced_neighbors(sample_count, judge_count, random)
 }
 
+test "a triangle test of any size serves its six orders evenly" (
+  judge_count: JudgeCount,
+  random: [u8],
+) {
+  var dice = Dice(random, "test")
+  orders = draw_balanced_orders(2, 1, judge_count, edit dice)
+  six: List<List<Int>> = [[1, 0, 0], [0, 1, 0], [0, 0, 1], [0, 1, 1], [1, 0, 1], [1, 1, 0]]
+  expect spread(six.map(order => orders.count(served => served == order))) <= 1
+  expect_balance(2, 1, judge_count, random)
+}
+
 // Allows five standard deviations in how often each order came up.
 fn are_alike(a: Map<List<Int>, Int>, b: Map<List<Int>, Int>) -> Bool {
   a.size == b.size and a.all((order, count) => {
