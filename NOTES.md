@@ -18,6 +18,7 @@
 12. An unlock itself changes no score, code or order, and no other judge's stage.
 13. Under README.md's rules on names, no call gives a judge a list, or anybody both without an override.
 14. With the default alphabet, no code of a new study is another of its codes upside down.
+15. In a new balanced study with two samples and one repeat, none of the six orders is served more than once more than another.
 
 ## Other rules
 - The cups are prepared from two lists. One says which sample goes in each numbered cup, and the other which code replaces each number. Together they're the whole key, so one person gets both only after a recorded override, and a judge gets neither. A balanced study gives them, and allows that override, as any study does, since a coordinator may work alone.

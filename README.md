@@ -75,12 +75,14 @@ A sample's score depends on when it's served, and on what came just before. If e
 | Each sample's cups | 1 | judges times repeats is a multiple of the number of samples |
 | How often one sample comes straight before another, with no repeats and an even number of samples | 1 | the number of judges is a multiple of the number of samples |
 | The same, with an odd number of samples | 2 | it's a multiple of twice the number of samples |
+| Each of the six orders of a triangle test, which is two samples and one repeat | 1 | the number of judges is a multiple of 6 |
 
 So six samples come out exact with 6, 12 or 18 judges. Five do with 10 or 20, or with 5 or 15 if neighbors don't matter.
 
 Some judges' rows would give away the orders of the rest, so nobody's groups open until every judge has a lock or an override. Until then, opening the groups of a judge who has finished fails with `:others_still_scoring(judges)`. If someone won't finish, override their lock. An unlock starts the wait again, and after the first opening nobody can be unlocked.
 
 - Neighbors aren't balanced when there are repeats.
+- A triangle test that was saved before its six orders were balanced keeps the orders that it had.
 - Judges who compare notes can learn more than without balance. Taken alone, an order is as hard to guess, but one judge's order narrows down the others', and several judges have their twins in the same places.
 - The wait is for the key, and not for the two lists, since the cups have to be prepared first. Someone who signs `override_split` and takes both knows every order.
 - It's the servings that are balanced. If a judge is absent, the scores that are left may not be.
@@ -115,6 +117,7 @@ These hold for every call that returns, in a new study or a loaded one, and take
 
 **Balance**
 - In a balanced study, any two samples' counts of servings differ by one at most, at each position and in all.
+- In a new balanced triangle test, any two of the six orders' counts differ by one at most.
 - Its key has no rows while any judge can still enter a score. Nothing is opened until every judge has a lock or override that hasn't been taken back. An opening that's refused only for that names just the judges who are still scoring, in the plan's order.
 - With the same random bytes, the sheets and the labeling list are the same with balance as without.
 

@@ -8,6 +8,7 @@
 part lemmas/balance
 
 import ./dice { Dice, is_shuffle }
+import ./edition { Edition, latest }
 import ./order { serves_all, turns_had, with_repeats }
 
 // Returns an order for each judge. Taken alone, each is as likely as it is from `draw_order`.
@@ -16,6 +17,7 @@ pub fn draw_balanced_orders(
   repeats: Size,
   judge_count: Size,
   edit dice: Dice,
+  edition: Edition = latest,
 ) -> List<List<Int>> {
   require sample_count >= 1
   claim result.size == judge_count
@@ -24,7 +26,7 @@ pub fn draw_balanced_orders(
   }
 
   claim is_within(1, result, sample_count, sample_count + repeats)
-  claim if sample_count == 2 and repeats == 1 { are_triangles_even(result) }
+  claim if sample_count == 2 and repeats == 1 and edition != :first { are_triangles_even(result) }
 
   var orders = List<List<Int>>()
   while orders.size < judge_count {
@@ -32,7 +34,7 @@ pub fn draw_balanced_orders(
     invariant is_under_way(orders, sample_count, repeats, judge_count)
 
     ring = dice.permutation(sample_count)
-    for pattern in draw_patterns(sample_count, repeats, edit dice) {
+    for pattern in draw_patterns(sample_count, repeats, edition, edit dice) {
       more = square(pattern, ring, min(sample_count, judge_count - orders.size))
       proof one_more_square(orders, more, sample_count, repeats, judge_count)
       orders.append(more)
@@ -46,13 +48,23 @@ pub fn draw_balanced_orders(
 }
 
 // Returns the patterns to use with one ring.
-fn draw_patterns(sample_count: Size, repeats: Size, edit dice: Dice) -> List<List<Int>> {
+fn draw_patterns(
+  sample_count: Size,
+  repeats: Size,
+  edition: Edition,
+  edit dice: Dice,
+) -> List<List<Int>> {
   require sample_count >= 1
   claim every pattern in result {
     pattern.size == sample_count + repeats and is_pattern(pattern, sample_count)
   }
 
   if repeats == 0 { return williams_patterns(sample_count) }
+
+  // A triangle test has a square for each position of the odd cup. Those are its six orders.
+  if sample_count == 2 and repeats == 1 and edition != :first {
+    return dice.permutation(3).map(odd_at => List.filled_by(3, at => Int(at == odd_at)))
+  }
 
   // The places are repeated in turn, so those that get one more serving than the rest are adjacent.
   places = dice.permutation(sample_count)

@@ -99,7 +99,8 @@ fn are_alike(a: Map<List<Int>, Int>, b: Map<List<Int>, Int>) -> Bool {
 }
 
 test "taken alone, a judge gets each order as often as without balance" {
-  (sample_count, repeats, judge_count) = each((2, 1, 3), (3, 0, 4), (3, 1, 2), (3, 2, 4), (4, 0, 3))
+  (sample_count, repeats, judge_count) =
+    each((2, 1, 3), (2, 1, 7), (3, 0, 4), (3, 1, 2), (3, 2, 4), (4, 0, 3))
   var dice = Dice("random", "test"), alone = Map<List<Int>, Int>()
   var seats = List.filled(judge_count, Map<List<Int>, Int>())
   for _ in 0..6000 {

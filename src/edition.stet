@@ -4,8 +4,8 @@
 
 import ./reading
 
-// The first edition knew a name, and a person, only by `spelling_key`, and let a code be another
-// upside down.
+// The first edition knew a name, and a person, only by `spelling_key`. It let a code be another
+// upside down, and left the odd cups of a balanced triangle test to chance.
 pub type Edition = first | second
 
 // Every new study is of this edition, and every new call follows it, even on an older study.

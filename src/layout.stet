@@ -35,8 +35,9 @@ pub fn Layout.draw(shape: Shape, random: [u8]) -> Layout {
   claim result.sheet_size == shape.sample_count + shape.repeats
   claim result.codes
     == codes_for(shape.alphabet, shape.code_length, result.codes.size, shape.edition, random)
-  claim result.orders
-    == orders_for(shape.sample_count, shape.repeats, shape.judge_count, shape.balanced, random)
+  claim result.orders == orders_for(
+    shape.sample_count, shape.repeats, shape.judge_count, shape.balanced, shape.edition, random,
+  )
   claim result.cups == cups_for(result.codes.size, random)
   claim if shape.balanced {
     is_within(1, result.orders, result.sample_count, result.sheet_size)
@@ -50,7 +51,9 @@ pub fn Layout.draw(shape: Shape, random: [u8]) -> Layout {
     shape.edition,
     random,
   )
-  orders = orders_for(shape.sample_count, shape.repeats, shape.judge_count, shape.balanced, random)
+  orders = orders_for(
+    shape.sample_count, shape.repeats, shape.judge_count, shape.balanced, shape.edition, random,
+  )
 
   var owners = Map<Text, Size>()
   for at, code in codes { owners[code] = at / sheet_size }
@@ -88,6 +91,7 @@ fn orders_for(
   repeats: Size,
   judge_count: Size,
   balanced: Bool,
+  edition: Edition,
   random: [u8],
 ) -> List<List<Int>> {
   claim result.size == judge_count
@@ -99,7 +103,7 @@ fn orders_for(
 
   var dice = Dice(random, "orders")
   if balanced {
-    return draw_balanced_orders(sample_count, repeats, judge_count, edit dice)
+    return draw_balanced_orders(sample_count, repeats, judge_count, edit dice, edition)
   }
 
   var orders = List<List<Int>>()
