@@ -94,6 +94,9 @@ Groups are named from the series A to Z, AA, AB and so on. A name is passed over
 - The names that are missing show that some sample has those words, but not which group it's in.
 - A saved study keeps the group names that it had. If it was saved before this rule, a group may have another sample's name.
 
+## Saves
+A save loads if its values are the same, whatever its spacing, order of keys, escapes or way of writing a number. So it can pass through another JSON tool, and `5.0` will do for `5.000000`. A changed value is refused with `:damaged`. That includes a score that a tool has rounded, as many do past 15 digits, and a time that it has reworded.
+
 ## What's proved
 These hold for every call that returns, in a new study or a loaded one, and take the claims of Stet's own libraries as given. They're about the records that the calls return, and not how those are printed. Three gaps are shared by several rules:
 - That the draw is hard to guess is only tested. The proofs would still hold if the cups were numbered in the order of serving, or group A were always the plan's first sample.
@@ -149,5 +152,5 @@ The laws that compare calls are in proved.stet and src/secrecy.stet. The rest ar
 - That no digit, rank of a code, cup number or other judge's row hints at a serving's sample or at a repeat, and no group's name at its sample. One test looks for such links in 2,000 studies of one plan, which isn't balanced.
 - That codes stay apart in print: an alphabet has no common look-alikes, and no characters that merge or change places.
 - Which refusal a call gets in other cases, reading typed codes, consistency, the table of positions and printing.
-- That a saved study loads, with the scores, log and group names that it had, and goes on as if it had never been saved, and that a damaged one is refused.
+- That a saved study loads, with the scores, log and group names that it had, and goes on as if it had never been saved, that it does so after a JSON tool has rewritten it or if an earlier release saved it, and that a damaged one is refused.
 - Size: a study of 100,000 servings takes one to eight seconds, balanced or not, from the draw to a reload. Time grows in step with the samples and the judges, but a million repeats for one judge take minutes. The table of positions has a cell for each sample at each position, so it grows with their product: printing it takes a tenth of a second for 1,000 samples, and 2 GB of memory for 5,000.

@@ -50,8 +50,27 @@ pub fn Archive.encode(self) -> Text {
 
 pub fn Archive.decode(saved: [u8]) -> Archive fails LoadError {
   envelope = json.decode<Envelope>(saved) catch _ { fail :damaged }
-  if digest(envelope.study.text()) != envelope.checksum { fail :damaged }
-  envelope.study.decode<Archive>() catch _ { fail :damaged }
+  study = envelope.study.text()
+  if digest(study) == envelope.checksum {
+    return envelope.study.decode<Archive>() catch _ { fail :damaged }
+  }
+
+  // Another tool may have written the same values its own way. The checksum is of the text that
+  // `encode` writes for them, so that text has to stay the same in later releases.
+  values = values_of(study)
+  archive = json.decode<Archive>(values) catch _ { fail :damaged }
+  original = json.encode(archive)
+
+  // Decoding overlooks some changes, such as a key that was added.
+  if digest(original) != envelope.checksum or values_of(original) != values { fail :damaged }
+  archive
+}
+
+// Two texts give the same result just if they have the same values.
+fn values_of(text: Str) -> Text fails LoadError {
+  // `parse` refuses a key that comes twice, where `normalize` would drop one of its values.
+  _ = json.parse(text) catch _ { fail :damaged }
+  json.normalize(text) catch _ { fail :damaged }
 }
 
 pub fn digest(bytes: [u8]) -> Text { codec.hex(sha256.sha256(bytes)) }
