@@ -2,9 +2,10 @@
 
 import unicode
 
-import blindlabels { Alphabet, Plan, Study }
+import blindlabels { Alphabet, Key, KeyRow, Plan, Score, Study }
 
-import ./helpers { signed, tea_plan }
+import ../src/event { score_text }
+import ./helpers { force_open, signed, tea_plan }
 
 // The bidirectional classes of Unicode's UAX 9, as far as these tests' characters need them.
 type Class = l | r | al | en | an | es | cs | neutral
@@ -85,5 +86,68 @@ test "a Hebrew code stays under Code, and its score after it" {
 
   expect laid_out("{study.key()}".lines()[1]) == "Ann    גלל   -2     A"
   expect laid_out("{study.log()[0]}").ends_with("Ann entered Ann's score for גלל: -2")
-  expect study.key().csv().lines()[1] == "Ann,ללג,-2,A,"
+  expect study.key().csv().lines()[1] == `"Ann","ללג","-2","A",""`
+}
+
+table Script    | chars: Str {
+  hebrew        | "אבגשל"
+  arabic        | "بتجدسع"
+  arabic_digits | "٠١٢٣٤٥"
+  farsi_digits  | "۰۱۲۳۴۵"
+  nko_digits    | "߀߁߂߃"
+  thaana        | "ހށނރ"
+  adlam         | "𞤀𞤁𞤂𞤃"
+  hanifi_digits | "𐴰𐴱𐴲𐴳"
+}
+
+// Each cell reads as it would alone, and stands in its own column.
+fn expect_in_order(printed: Str, rows: [List<Text>]) {
+  seen = printed.lines().map(line => "{laid_out(line)}\n").join("")
+  expect seen == unicode.format_table(rows.map(row => row.map(cell => laid_out(cell))), [])
+}
+
+fn has_marks(text: Str) -> Bool { text.chars.any(c => unicode.is_default_ignorable(c)) }
+
+test "any right-to-left code and its neighbors print in order" (
+  script: Script,
+  score: Score,
+  seed: u32,
+) {
+  alphabet = Alphabet(script.chars)
+  plan = Plan { samples: ["Assam", "תה 2"], judges: ["Ann"], repeats: 1, alphabet }
+  first_code = Study(plan, seed.zero_pad(16)).sheet("Ann").codes[0]
+  judge = each("Ann", "דנה", "علي 2", first_code)
+  var study = Study(Plan { ..plan, judges: [judge] }, seed.zero_pad(16))
+  study.score(judge, first_code, score, signed(judge))
+  expect laid_out("{study.log()[0]}").ends_with("for {laid_out(first_code)}: {score_text(score)}")
+
+  labeling = study.take_labeling_list(signed("Fay"))
+  labels: List<List<Text>> = labeling.rows.map(row => ["{row.cup}", row.judge, row.code])
+  expect_in_order("{labeling}", [["Cup", "Judge", "Code"]] + labels)
+
+  force_open(edit study, judge)
+  key = study.key()
+  expect_in_order("{key}", cells_of(key))
+
+  sheet = study.sheet(judge)
+  expect not has_marks("{sheet}{sheet.codes}{key.rows}{labeling.rows}{study.save()}")
+  for text in [sheet.csv(), labeling.csv(), key.csv()] {
+    expect not has_marks(text.trim_prefix("\u{feff}"))
+  }
+}
+
+fn cells_of(key: Key) -> List<List<Text>> {
+  rows: List<List<Text>> = key.rows.map(row => {
+    [row.judge, row.code, row.score.map(score_text) else "", row.group, row.sample else ""]
+  })
+
+  [["Judge", "Code", "Score", "Group", "Sample"]] + rows
+}
+
+test "any key prints as a plain table, but for marks beside such codes" (rows: List<KeyRow>) {
+  hebrew = KeyRow { judge: "ללג", code: "ללג", score: none, group: "", sample: none }
+  latin = KeyRow { ..hebrew, code: "992" }
+  key = Key { rows: [hebrew, latin] + rows }
+  expect "{key}".replace("\u{200e}", "") == unicode.format_table(cells_of(key), [])
+  expect not has_marks("{key}".lines()[2])
 }
