@@ -48,7 +48,7 @@ demo/main.stet is a whole tasting, with each judge's consistency and the log.
 | `log()` | Returns who did what, and when. |
 | `save()`, `Study.load(saved)` | Write the study as JSON, and read it back. |
 
-Sheets, lists, the key and the table of positions are plain records. They print as tables, and have `csv()` for a spreadsheet. If a study has right-to-left names, such as Hebrew or Arabic ones, print it from `csv()`. In a table, such a name can swap places with the numbers after it, and pull the 3 off a code such as 3AC.
+Sheets, lists, the key and the table of positions are plain records. They print as tables, and have `csv()` for a spreadsheet. Print them from left to right. In the printed key, the labeling list and the log, a code of a right-to-left script, such as Hebrew or Arabic, has an invisible mark (U+200E) on each side, which keeps it and its neighbors in order. Sheets, records, CSV and saves have none, so take a code from one of those, since `score` doesn't skip the marks. If a study has right-to-left names, print it from `csv()`. In a table, such a name can swap places with the numbers after it, and pull the 3 off a code such as 3AC.
 
 **The package keeps people blind, but can't bind the program that holds the study.** Whoever has the random bytes, a saved study or a copy of the value can open a key of their own, with no trace in yours. Names and times in stamps are taken on trust. The draw uses Stet's SHA-256, which no cryptographer has reviewed.
 
@@ -151,6 +151,7 @@ The laws that compare calls are in proved.stet and src/secrecy.stet. The rest ar
 - That neighbors are balanced, and that one judge's order in a balanced study is as hard to guess as in any other.
 - That no digit, rank of a code, cup number or other judge's row hints at a serving's sample or at a repeat, and no group's name at its sample. One test looks for such links in 2,000 studies of one plan, which isn't balanced.
 - That codes stay apart in print: an alphabet has no common look-alikes, and no characters that merge or change places.
+- That a right-to-left code and its neighbors print in order. The tests lay lines out by their own model of Unicode's rules.
 - Which refusal a call gets in other cases, reading typed codes, consistency, the table of positions and printing.
 - That a saved study loads, with the scores, log and group names that it had, and goes on as if it had never been saved, that it does so after a JSON tool has rewritten it or if an earlier release saved it, and that a damaged one is refused.
 - Size: a study of 100,000 servings takes one to eight seconds, balanced or not, from the draw to a reload. Time grows in step with the samples and the judges, but a million repeats for one judge take minutes. The table of positions has a cell for each sample at each position, so it grows with their product: printing it takes a tenth of a second for 1,000 samples, and 2 GB of memory for 5,000.

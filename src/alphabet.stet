@@ -132,7 +132,7 @@ fn run_the_same_way(a: Char, b: Char) -> Bool {
 }
 
 // Unicode keeps the scripts that are written from right to left in these blocks.
-fn is_of_right_to_left_script(c: Char) -> Bool {
+pub fn is_of_right_to_left_script(c: Char) -> Bool {
   Int(c) is 0x590..=0x8ff | 0xfb1d..=0xfdff | 0xfe70..=0xfeff | 0x10800..=0x10fff
     | 0x1e800..=0x1efff
 }

@@ -33,5 +33,6 @@ fn LabelingList.printout(self) -> Printout {
   Printout {
     columns: [("Cup", :general), ("Judge", :codes), ("Code", :codes)],
     rows: @rows.map(row => ["{row.cup}", row.judge, row.code]),
+    code_column: 2,
   }
 }

@@ -3,6 +3,8 @@
 import json { Json }
 import unicode
 
+import ./printout { with_code_in_place }
+
 // The range leaves room for the difference between any two scores.
 pub type Score = Decimal(6) where -1_000_000_000_000 <= it <= 1_000_000_000_000
 
@@ -26,7 +28,10 @@ pub Event is Json
 Event is Shown {
   // A table's row has no line breaks, so a name or a reason can't pass for another event.
   fn text(self) -> Text {
-    unicode.format_table([["{@stamp.at}", "{@stamp.by} {describe(@action)}"]], []).trim_end()
+    row = unicode.format_table([["{@stamp.at}", "{@stamp.by} {describe(@action)}"]], [])
+    line = row.trim_end()
+    :scored(_, code, score) = @action else return line
+    with_code_in_place(line, code, end: line.size - ": {score_text(score)}".size)
   }
 }
 

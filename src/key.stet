@@ -35,6 +35,7 @@ fn Key.printout(self) -> Printout {
       score = row.score.map(score_text) else ""
       [row.judge, row.code, score, row.group, row.sample else ""]
     }),
+    code_column: 1,
   }
 }
 
