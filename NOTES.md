@@ -1,7 +1,7 @@
 # Notes
 
 ## Open questions
-1. Is it right that an unlock is refused once the key is open? The ticket on unlocks names no such refusal, but rule 5 forbids a change of score after a judge's groups are opened, and rule 11 forbids any scoring after anybody's are in a balanced study. Those rules are kept. So a mistyped score that's first noticed in the key can't be corrected, and nor can a late judge score in a balanced study that has begun to open.
+None.
 
 ## Rules that must always hold
 1. One misread character, or two neighbors swapped, never turns a code into another code of the study, on the same sheet or on another judge's.
@@ -26,7 +26,7 @@
 - In a balanced study, nobody's groups open until every judge has a lock or an override. An opening that's refused only for that names the judges who are still scoring, in the plan's order. One that any study would refuse gets the same refusal as there.
 - An override ends a judge's scoring, as a lock does.
 - An unlock takes back a lock or an override, any number of times. The judge is then scoring again, with the same sheet and scores, and whatever needs a lock or an override waits for a new one.
-- An unlock is refused for an unknown judge, an unsigned stamp, a blank reason, a judge who is still scoring, a judge whose groups are open, and a balanced study in which anybody's are, in that order. Without balance, other judges' openings don't stop it, just as they don't stop a judge who is still scoring.
+- An unlock is refused for an unknown judge, an unsigned stamp, a blank reason, a judge who is still scoring, a judge whose groups are open, and a balanced study in which anybody's are, in that order. A score that was changed after an opening wouldn't be blind, so a slip that's first seen in the key stays. Without balance, other judges' openings don't stop it, just as they don't stop a judge who is still scoring.
 - In a balanced study with no repeats, the counts of each sample coming straight before each other one differ by one at most, or by two with an odd number of samples. They're equal if the judges are a multiple of the samples, or with an odd number, of twice the samples.
 - Taken alone, a judge's order and the places of their twins are as hard to guess with balance as without. Which judge gets which order is drawn. The same random bytes give the same sheets and labeling list either way.
 - The table of positions is made from the key's rows alone, and counts unscored servings. A serving's position is its place among its judge's rows. The groups are in the order A to Z, AA, AB and so on, and one is named if any of its rows is.

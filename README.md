@@ -84,18 +84,22 @@ Some judges' rows would give away the orders of the rest, so nobody's groups ope
 - Neighbors aren't balanced when there are repeats.
 - A triangle test that was saved before its six orders were balanced keeps the orders that it had.
 - Judges who compare notes can learn more than without balance. Taken alone, an order is as hard to guess, but one judge's order narrows down the others', and several judges have their twins in the same places.
+- A small balanced panel may have all its twins in the same places, so one judge who points out a twin gives it away for everyone.
 - The wait is for the key, and not for the two lists, since the cups have to be prepared first. Someone who signs `override_split` and takes both knows every order.
 - It's the servings that are balanced. If a judge is absent, the scores that are left may not be.
 
 ## The groups' names
 Groups are named from the series A to Z, AA, AB and so on. A name is passed over if it's a word in any sample's name, and the groups take the first names that are left. So samples A, B and C are in groups D, E and F, in a random order. A word is a whole run of letters, of any script, with their accents, so a digit, a space or a sign ends one. Case and invisible characters make no difference, and İ and ı count as I. "Recipe a" and "Lot-A2" both rule out A, and "Assam" and "À" don't.
 
+- `样品A` and `SampleA` don't rule out group A, since each is one word. Put a space before the letter.
 - No rule can foresee every likeness. A sample that's named with a Cyrillic А, or a wide Ａ, doesn't rule out the Latin A.
 - The names that are missing show that some sample has those words, but not which group it's in.
 - A saved study keeps the group names that it had. If it was saved before this rule, a group may have another sample's name.
 
 ## Saves
 A save loads if its values are the same, whatever its spacing, order of keys, escapes or way of writing a number. So it can pass through another JSON tool, and `5.0` will do for `5.000000`. A changed value is refused with `:damaged`. That includes a score that a tool has rounded, as many do past 15 digits, and a time that it has reworded.
+
+Restoring an earlier save undoes an opening without a trace, along with all else that was done since. Scores can then be changed by someone who has seen the key, so save after each opening, and only go on from the latest save.
 
 ## What's proved
 These hold for every call that returns, in a new study or a loaded one, and take the claims of Stet's own libraries as given. They're about the records that the calls return, and not how those are printed. Three gaps are shared by several rules:
