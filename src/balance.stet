@@ -5,7 +5,7 @@
 // the ring one step at a time gives one order for each sample. Those orders are a Latin square,
 // which has every sample once at each position. The panel gets whole squares, and then part of one.
 
-part lemmas/balance
+part lemmas/balance, lemmas/triangles
 
 import ./dice { Dice, is_shuffle }
 import ./edition { Edition, latest }
@@ -26,25 +26,44 @@ pub fn draw_balanced_orders(
   }
 
   claim is_within(1, result, sample_count, sample_count + repeats)
-  claim if sample_count == 2 and repeats == 1 and edition != :first { are_triangles_even(result) }
+  claim if evens_triangles(sample_count, repeats, edition) { are_triangles_within(1, result) }
 
+  spec is_triangle = evens_triangles(sample_count, repeats, edition)
   var orders = List<List<Int>>()
   while orders.size < judge_count {
     // Whole squares are exactly balanced, so only the last part of one can leave a gap.
     invariant is_under_way(orders, sample_count, repeats, judge_count)
+    invariant if is_triangle {
+      are_triangles_within(Int(orders.size == judge_count), orders)
+    }
 
+    spec before = orders
     ring = dice.permutation(sample_count)
-    for pattern in draw_patterns(sample_count, repeats, edition, edit dice) {
+    patterns = draw_patterns(sample_count, repeats, edition, edit dice)
+    for done, pattern in patterns {
+      invariant is_under_way(orders, sample_count, repeats, judge_count)
+      invariant if is_triangle { has_gained(orders, before, patterns[..done], judge_count) }
+
       more = square(pattern, ring, min(sample_count, judge_count - orders.size))
       proof one_more_square(orders, more, sample_count, repeats, judge_count)
+      proof if is_triangle {
+        one_more_pair(orders, before, more, patterns, done, judge_count)
+      }
+
       orders.append(more)
     }
+
+    proof if is_triangle { one_more_round(orders, before, patterns, judge_count) }
   }
 
   seats = dice.permutation(judge_count)
   dealt = seats.map(at => orders[at])
   proof dealing_keeps_balance(orders, seats, dealt, sample_count, sample_count + repeats)
   dealt
+}
+
+fn evens_triangles(sample_count: Size, repeats: Size, edition: Edition) -> Bool {
+  sample_count == 2 and repeats == 1 and edition != :first
 }
 
 // Returns the patterns to use with one ring.
@@ -59,11 +78,18 @@ fn draw_patterns(
     pattern.size == sample_count + repeats and is_pattern(pattern, sample_count)
   }
 
+  claim if evens_triangles(sample_count, repeats, edition) {
+    every at in 0..3 { triangles(result, 1, at) == 1 }
+  }
+
   if repeats == 0 { return williams_patterns(sample_count) }
 
   // A triangle test has a square for each position of the odd cup. Those are its six orders.
-  if sample_count == 2 and repeats == 1 and edition != :first {
-    return dice.permutation(3).map(odd_at => List.filled_by(3, at => Int(at == odd_at)))
+  if evens_triangles(sample_count, repeats, edition) {
+    positions = dice.permutation(3)
+    patterns = positions.map(odd_at => List.filled_by(3, at => Int(at == odd_at)))
+    proof three_odd_cups(positions, patterns)
+    return patterns
   }
 
   // The places are repeated in turn, so those that get one more serving than the rest are adjacent.
@@ -90,10 +116,12 @@ fn square(pattern: [Int], ring: [Int], count: Size) -> List<List<Int>> {
   claim result.size == count
   claim every order in result { order.size == pattern.size and serves_all(order, ring.size) }
   claim is_within(Int(0 < count < ring.size), result, ring.size, pattern.size)
+  claim if ring.size == 2 and pattern.size == 3 { is_pair_for(result, pattern) }
 
   turns = spaced_turns(count, ring.size)
   orders = turns.map(turn => turned(pattern, ring, turn))
   proof square_is_balanced(pattern, ring, turns, orders)
+  proof if ring.size == 2 and pattern.size == 3 { square_is_a_pair(pattern, ring, turns, orders) }
   orders
 }
 
@@ -142,14 +170,14 @@ spec fn is_close(slack: Int, orders: [List<Int>], a: Int, b: Int, sheet_size: In
   }
 }
 
-// No order of a triangle test is served more than once more than another.
-pub spec fn are_triangles_even(orders: [List<Int>]) -> Bool {
+// No order of a triangle test is served more than `slack` times more than another.
+pub spec fn are_triangles_within(slack: Int, orders: [List<Int>]) -> Bool {
   opaque
   every odd_a in 0..2 {
     every at_a in 0..3 {
       every odd_b in 0..2 {
         every at_b in 0..3 {
-          triangles(orders, odd_a, at_a) <= triangles(orders, odd_b, at_b) + 1
+          triangles(orders, odd_a, at_a) <= triangles(orders, odd_b, at_b) + slack
         }
       }
     }

@@ -105,15 +105,25 @@ pub fn draw_codes(
   }
 
   if minds_turning(alphabet, edition) { drawn = made_upright(drawn, length, edit dice) }
-  spell_all(drawn.keys(), alphabet, length)
+  codes = drawn.keys()
+  texts = spell_all(codes, alphabet, length)
+  proof if minds_turning(alphabet, edition) { spelling_keeps_upright(codes, texts, alphabet) }
+  texts
 }
 
 // Replaces each code that's an earlier one upside down. The others stay, and keep their places.
 fn made_upright(drawn: Set<List<Int>>, length: Size, edit dice: Dice) -> Set<List<Int>> {
+  proved require every code in drawn { is_code(code, 10, length) }
+  claim result.size == drawn.size and is_upright_set(result, length)
+
   var kept = Set<List<Int>>()
-  for original in drawn {
+  for at, original in drawn.keys() {
+    invariant kept.size == at and is_upright_set(kept, length)
+
     var code = original
     while has_either_way(kept, code) or (code != original and has_either_way(drawn, code)) {
+      invariant is_code(code, 10, length)
+
       if try_code(10, length, edit dice) is some(other) { code = other }
     }
 
@@ -124,10 +134,20 @@ fn made_upright(drawn: Set<List<Int>>, length: Size, edit dice: Dice) -> Set<Lis
 }
 
 fn has_either_way(codes: Set<List<Int>>, code: [Int]) -> Bool {
+  claim result or every other in codes {
+    other != code and not is_turn_of(code, other) and not is_turn_of(other, code)
+  }
+
   codes.has(code) or codes.has(turned(code))
 }
 
-fn turned(code: [Int]) -> List<Int> { code.reversed().map(digit => turned_digit(digit)) }
+fn turned(code: [Int]) -> List<Int> {
+  claim every other: List<Int> {
+    if is_turn_of(code, other) or is_turn_of(other, code) { result == other }
+  }
+
+  code.reversed().map(digit => turned_digit(digit))
+}
 
 // What a digit reads as upside down. Most read as no digit, and so as no part of a code.
 table turned_digit(digit: Int) -> Int {
@@ -172,6 +192,7 @@ fn spell_all(codes: [List<Int>], alphabet: Alphabet, length: Size) -> List<Text>
   }
 
   claim result.size == codes.size and are_all_apart(result)
+  claim every at, code in codes { spells(utf8_chars(result[at]), code, alphabet) }
 
   var texts = List<Text>()
   for code in codes { texts.push(spell(code, alphabet)) }

@@ -3,7 +3,7 @@
 import json
 
 import ./alphabet { Alphabet }
-import ./balance { draw_balanced_orders, is_within }
+import ./balance { are_triangles_within, draw_balanced_orders, is_within }
 import ./codes { are_all_apart, are_all_upright, are_apart, draw_codes, minds_turning }
 import ./dice { Dice, is_shuffle }
 import ./edition { Edition }
@@ -100,6 +100,9 @@ fn orders_for(
   }
 
   claim if balanced { is_within(1, result, sample_count, sample_count + repeats) }
+  claim if balanced and sample_count == 2 and repeats == 1 and edition != :first {
+    are_triangles_within(1, result)
+  }
 
   var dice = Dice(random, "orders")
   if balanced {

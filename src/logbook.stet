@@ -1,6 +1,8 @@
 // The record of a study, and the rules on what may follow what. It knows nothing of the key.
 
-import ./edition { Edition, latest }
+part lemmas/logbook
+
+import ./edition { Edition, latest, one_person_stays_one }
 import ./event { Action, Event, Score }
 import ./reading { is_blank, person_key, spelling_key }
 import ./refusal { Refusal }
@@ -57,12 +59,7 @@ pub type Logbook {
   claim every person: Text { @excused.has(person) == overrode_split(@events, person) }
 
   // Whoever took both lists has an override of their own on record.
-  claim every name: Text {
-    if did(@events, @edition, @edition.person_key(name), :took_filling_list)
-        and did(@events, @edition, @edition.person_key(name), :took_labeling_list) {
-      overrode_split(@events, person_key(name))
-    }
-  }
+  claim keeps_split(@events, @edition)
 
   // Every opening comes after a lock or override of that judge's that hasn't been taken back.
   claim every at, event in @events {
@@ -136,6 +133,21 @@ pub spec fn overrode_split(log: [Event], person: Str) -> Bool {
   }
 }
 
+spec fn keeps_split(log: [Event], rules: Edition) -> Bool {
+  opaque
+  every filled in log {
+    every labeled in log {
+      if are_both_lists(filled, labeled, rules) { overrode_split(log, person_key(filled.stamp.by)) }
+    }
+  }
+}
+
+spec fn are_both_lists(filled: Event, labeled: Event, rules: Edition) -> Bool {
+  filled.action == :took_filling_list
+    and labeled.action == :took_labeling_list
+    and rules.person_key(filled.stamp.by) == rules.person_key(labeled.stamp.by)
+}
+
 pub spec fn last_score(log: [Event], judge: Str, code: Str) -> Score? {
   last = try log.last()
   if last.action is :scored(name, scored, score) and name == judge and scored == code {
@@ -179,10 +191,12 @@ pub fn Logbook.add(edit self, event: Event, rules: Edition) fails Refusal {
   match event.action {
     :took_filling_list => {
       if @is_barred(signer, @labelers, rules) { fail :has_other_list(signer) }
+      prove may_take(@events, rules, signer, other: :took_labeling_list)
       @fillers.extend(keys_of(signer))
     }
     :took_labeling_list => {
       if @is_barred(signer, @fillers, rules) { fail :has_other_list(signer) }
+      prove may_take(@events, rules, signer, other: :took_filling_list)
       @labelers.extend(keys_of(signer))
     }
     :overrode_split(reason) => {
@@ -234,6 +248,7 @@ pub fn Logbook.add(edit self, event: Event, rules: Edition) fails Refusal {
     }
   }
 
+  proof split_is_kept(@events, @edition, event, rules)
   @events.push(event)
 }
 

@@ -4,7 +4,7 @@ part saving, secrecy, terms, lemmas/study
 
 import ./alphabet { restore_alphabet }
 import ./archive { Archive, LoadError, digest }
-import ./balance { is_within, servings_at, servings_in_all }
+import ./balance { are_triangles_within, is_within, servings_at, servings_in_all }
 import ./cups { FillingList, FillingRow, LabelingList, LabelingRow }
 import ./edition { Edition, latest }
 import ./event { Action, Event, Score, Stamp }
@@ -65,6 +65,13 @@ pub fn Study.new(take plan: Plan, random: [u8]) -> Study fails PlanError {
   claim if succeeds { result.edition == latest }
   claim if succeeds {
     every group in result.group_names.names { not has_word(result.plan.samples, name_key(group)) }
+  }
+
+  claim if succeeds
+      and result.plan.balanced
+      and result.plan.samples.size == 2
+      and result.plan.repeats == 1 {
+    are_triangles_within(1, result.layout.orders)
   }
 
   draw(plan, random, latest)

@@ -211,6 +211,7 @@ proof fn dealing_keeps_balance(
   require dealt.size == seats.size and every at, seat in seats { dealt[at] == orders[seat] }
   require is_within(1, orders, n, sheet_size)
   claim is_within(1, dealt, n, sheet_size)
+  claim if are_triangles_within(1, orders) { are_triangles_within(1, dealt) }
 
   permutation_map(seats, range_list(0, orders.size), seat => orders.get(seat) else [])
   prove dealt == seats.map(seat => orders.get(seat) else [])
