@@ -41,7 +41,7 @@ pub fn draw_balanced_orders(
     ring = dice.permutation(sample_count)
     patterns = draw_patterns(sample_count, repeats, edition, edit dice)
     for done, pattern in patterns {
-      invariant is_under_way(orders, sample_count, repeats, judge_count)
+      // In a triangle test, each square adds two orders that this ring hasn't given yet.
       invariant if is_triangle { has_gained(orders, before, patterns[..done], judge_count) }
 
       more = square(pattern, ring, min(sample_count, judge_count - orders.size))

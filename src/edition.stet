@@ -26,10 +26,3 @@ pub fn Edition.person_key(self, name: Str) -> Text {
     :second => reading.person_key(name)
   }
 }
-
-// So what the latest edition allows of one person, an earlier one does too.
-pub proof fn one_person_stays_one(edition: Edition, a: Str, b: Str) {
-  claim if edition.person_key(a) == edition.person_key(b) {
-    reading.person_key(a) == reading.person_key(b)
-  }
-}

@@ -2,7 +2,7 @@
 
 part lemmas/logbook
 
-import ./edition { Edition, latest, one_person_stays_one }
+import ./edition { Edition, latest }
 import ./event { Action, Event, Score }
 import ./reading { is_blank, person_key, spelling_key }
 import ./refusal { Refusal }

@@ -123,11 +123,4 @@ proof fn spelling_keeps_upright(codes: [List<Int>], texts: [Text], alphabet: Alp
   }
 
   claim are_all_upright(texts)
-
-  prove every digit in 0..10 { Int(u32(alphabet.chars[digit])) == 48 + digit }
-  prove every i, a in texts {
-    every j, b in texts { i == j or not turns_into(utf8_chars(a), utf8_chars(b)) }
-  } by {
-    prove if turns_into(utf8_chars(a), utf8_chars(b)) { is_turn_of(codes[i], codes[j]) }
-  }
 }

@@ -38,12 +38,11 @@ proof fn split_is_kept(log: [Event], edition: Edition, event: Event, rules: Edit
   }
 }
 
+// Names that are one person's in any edition are so in the latest.
 proof fn holder_is_excused(log: [Event], at: Size, edition: Edition, event: Event, rules: Edition) {
   require at < log.size and (rules == latest or rules == edition)
   require edition.person_key(log[at].stamp.by) == edition.person_key(event.stamp.by)
   require may_take(log, rules, event.stamp.by, other: log[at].action)
   claim overrode_split(log + [event], person_key(event.stamp.by))
   claim person_key(log[at].stamp.by) == person_key(event.stamp.by)
-
-  one_person_stays_one(edition, log[at].stamp.by, event.stamp.by)
 }

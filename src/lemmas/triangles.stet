@@ -45,11 +45,6 @@ proof fn three_odd_cups(positions: [Int], patterns: [List<Int>]) {
   claim every pattern in patterns { is_pattern(pattern, 2) }
   claim every at in 0..3 { triangles(patterns, 1, at) == 1 }
 
-  prove patterns == [patterns[0], patterns[1], patterns[2]]
-  prove every pattern in patterns {
-    pattern == [1, 0, 0] or pattern == [0, 1, 0] or pattern == [0, 0, 1]
-  }
-
   prove every i, pattern in patterns {
     every at in 0..3 { is_odd_cup(pattern, 1, at) == (at == positions[i]) }
   }
@@ -60,10 +55,7 @@ proof fn square_is_a_pair(pattern: [Int], ring: [Int], turns: [Int], orders: [Li
   require is_square(orders, pattern, ring, turns) and are_spaced(turns, 2)
   claim is_pair_for(orders, pattern)
 
-  prove pattern == [pattern[0], pattern[1], pattern[2]]
-  prove pattern.count_of(1) == 1
   prove pattern[0] + pattern[1] + pattern[2] == 1
-  prove has_its_share(turns, 1, 2)
   prove if turns.size == 2 { turns == [turns[0], turns[1]] and turns[0] != turns[1] }
   prove every i, order in orders {
     every odd in 0..2 {
@@ -72,8 +64,6 @@ proof fn square_is_a_pair(pattern: [Int], ring: [Int], turns: [Int], orders: [Li
       }
     }
   }
-
-  prove orders == [] or orders == [orders[0]] or orders == [orders[0], orders[1]]
 }
 
 proof fn one_more_pair(
@@ -87,8 +77,6 @@ proof fn one_more_pair(
   require 0 <= done < patterns.size and has_gained(orders, before, patterns[..done], judge_count)
   require is_pair_for(more, patterns[done]) and more.size == min(2, judge_count - orders.size)
   claim has_gained(orders + more, before, patterns[..done + 1], judge_count)
-
-  prove patterns[..done + 1] == patterns[..done] + [patterns[done]]
 }
 
 proof fn one_more_round(
