@@ -10,7 +10,7 @@ None.
 4. Nobody is told which group or sample is under a judge's code until that judge's scores are locked or an override is on record. One that has been taken back doesn't count.
 5. No score changes once the judge could have seen the key.
 6. Every score, lock, override, unlock and opening is on record, in order, and nothing leaves the record. An unlock is there with who, when and why.
-7. A saved study never comes back with another key, group name, score or record. It does come back so long as its JSON has the same values, whichever release saved it. A balanced one comes back balanced, with the same wait.
+7. A saved study never comes back with another key, group name, score or record. One that this release or an earlier one saved does come back, so long as its JSON has the same values. A balanced one comes back balanced, with the same wait.
 8. In a newly drawn study, no group has a name that is a sample's name, or a word in one.
 9. A group's name says nothing of which sample is in it.
 10. In a balanced study, no sample is served at any position, or in all, more than once more than another.
@@ -48,4 +48,4 @@ None.
 - In CSV, a ' goes before a name or a code that a spreadsheet might change or run. That's any with a digit, such as 036, MAR12 or Lot 4, unless it's a plain number. `score` doesn't take the ' off, so read a filled sheet with `csv.unescape_formula`.
 - A saved study is refused if a key was added to it, taken out or repeated, or a time or any other string was reworded, even if it would mean the same. It's also refused, with the reason, if its samples' or judges' names or its log break a rule of its edition.
 - A save says which edition of the rules it was drawn under, and one that doesn't is of the first. Loading draws it again and replays its log under that edition, so an edition's draw and its rules on names have to stay the same in later releases.
-- A study in which a group name was passed over is refused by a release that doesn't pass names over, since that would rename its groups. So is a balanced study by a release that has no balance, since that would open it early, and a study with an unlock in its log by a release that has no unlocks.
+- A study in which a group name was passed over is refused by a release that doesn't pass names over, since that would rename its groups. So is a balanced study by a release that has no balance, since that would open it early, and a study with an unlock in its log by a release that has no unlocks. A release that has only the first edition refuses a later study that it would draw differently, and loads most others.

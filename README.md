@@ -109,7 +109,7 @@ These hold for every call that returns, in a new study or a loaded one, and take
 
 **Codes**
 - Any two codes of a study, on one sheet or on two, differ in at least two positions, and swapping neighboring characters never turns one into the other.
-- With the default alphabet, no code of a new study is another of its codes upside down.
+- With the default alphabet, no code of a new study is another of its codes upside down. That the rule changes no other code is only tested.
 - Codes don't depend on what's served. With the same random bytes and as many servings for each judge, the sheets and the labeling list are the same whatever the samples are, and however many of the servings are repeats.
 - Nor does what's served depend on the codes. With the same random bytes, another alphabet or code length changes nobody's servings.
 
@@ -120,7 +120,7 @@ These hold for every call that returns, in a new study or a loaded one, and take
 - With the same random bytes, listing the samples in another order leaves each code of a new study in the group of the same name.
 - Each list has every cup once. Following both puts the sample that the key names under each code, and no other.
 - Every judge gets every sample, by the lists and by the opened key, and as many extra servings as the plan asks for.
-- A stamp in a judge's name gets neither list. Any other signed stamp gets one, but a name that has taken one list gets the other only after signing `override_split`.
+- A stamp in a judge's name gets neither list. Any other signed stamp gets one, but a person who has taken one list gets the other only after signing `override_split`. That's about new calls, since an older save's log may break today's rule on names.
 
 **Balance**
 - In a balanced study, any two samples' counts of servings differ by one at most, at each position and in all.
