@@ -2,7 +2,7 @@
 
 import blindlabels { Plan, Study }
 
-import ./helpers { Design, open_all, signed, tea_plan }
+import ./helpers { Design, open_all, signed, small_plan, small_study, tea_plan }
 
 fn balanced(samples: Size, judges: Size, repeats: Size, seed: u32) -> Study {
   plan = Plan {
@@ -30,8 +30,8 @@ fn cups_of(take study: Study) -> List<Int> {
   study.plan.samples.map(sample => rows.count(row => row.sample == sample)).sorted()
 }
 
-test "the tea study keeps its codes, and its judges differ at every position" {
-  study = Study(Plan { ..tea_plan(), repeats: 1, balanced: true }, "0000000000000003")
+test "the small study keeps its codes with balance, and its judges differ at every position" {
+  study = small_study(Plan { ..small_plan(), balanced: true })
   expect study.sheet("Ann").codes == ["992", "925", "247", "343"]
   expect study.sheet("Bo").codes == ["968", "124", "474", "255"]
   expect cups_of(study) == [2, 3, 3]

@@ -5,7 +5,7 @@ import unicode
 import blindlabels { Alphabet, Key, KeyRow, Plan, Score, Study }
 
 import ../src/event { score_text }
-import ./helpers { force_open, signed, tea_plan }
+import ./helpers { force_open, signed, small_plan, small_study }
 
 // The bidirectional classes of Unicode's UAX 9, as far as these tests' characters need them.
 type Class = l | r | al | en | an | es | cs | neutral
@@ -78,8 +78,7 @@ expect laid_out("דנה  ١٢  -2") == "2-  ١٢  הנד"
 expect laid_out("1  علي  ۱۲  7") == "1  7  ۱۲  يلع"
 
 test "a Hebrew code stays under Code, and its score after it" {
-  plan = Plan { ..tea_plan(), repeats: 1, alphabet: Alphabet("אבגשל") }
-  var study = Study(plan, "0000000000000003")
+  var study = small_study(Plan { ..small_plan(), alphabet: Alphabet("אבגשל") })
   study.score("Ann", "ללג", -2, signed("Ann"))
   study.override_lock("Ann", "absent", signed("Dee"))
   study.open_groups("Ann", signed("Dee"))

@@ -4,10 +4,10 @@ import unicode
 
 import blindlabels { KeyRow, Plan, Study }
 
-import ./helpers { Design, force_open, score_and_lock, signed }
+import ./helpers { Design, force_open, score_and_lock, signed, small_plan, small_study }
 
 fn with_anns_groups_open(samples: List<Text>) -> Study {
-  var study = Study(Plan { samples, judges: ["Ann", "Bo"], repeats: 1 }, "0000000000000003")
+  var study = small_study(Plan { ..small_plan(), samples })
   score_and_lock(edit study, "Ann")
   study.open_groups("Ann", signed("Dee"))
   study
@@ -54,7 +54,7 @@ test "a Turkish i rules out group I" {
 fn letters() -> List<Text> { "ABCDEFGHIJKLMNOPQRSTUVWXYZ".char_list().map(c => "{c}") }
 
 test "samples A to Z are in groups AA to AZ" {
-  var study = Study(Plan { samples: letters(), judges: ["Ann"], repeats: 0 }, "0000000000000003")
+  var study = small_study(Plan { samples: letters(), judges: ["Ann"], repeats: 0 })
   force_open(edit study, "Ann")
   expect groups_of(study).sorted() == letters().map(letter => "A{letter}")
 }

@@ -10,6 +10,12 @@ pub fn tea_plan() -> Plan {
 
 pub fn tea_study() -> Study { Study(tea_plan(), random) }
 
+pub fn small_plan() -> Plan { Plan { ..tea_plan(), repeats: 1 } }
+
+// The study for tests that spell out their codes, or a variation of it. Ann's codes are 992, 925,
+// 247 and 343, and Bo's are 968, 124, 474 and 255.
+pub fn small_study(plan: Plan = small_plan()) -> Study { Study(plan, "0000000000000003") }
+
 type SampleCount = Int where 1 <= it <= 30  // Past 26, a group takes two letters.
 type JudgeCount = Int where 1 <= it <= 4
 type Repeats = Int where 0 <= it <= 12

@@ -1,11 +1,11 @@
 import blindlabels { Plan, PositionRow, Study }
 
 import ../src/study { reply_to }
-import ./helpers { Design, close_all, force_open, random, score_and_lock, signed, tea_plan }
+import ./helpers { Design, close_all, force_open, random, score_and_lock, signed, small_study }
 import ./steps { Step }
 
 test "the table counts the rows that are open, and names the groups that any row names" {
-  var study = Study(Plan { ..tea_plan(), repeats: 1 }, "0000000000000003")
+  var study = small_study()
   expect study.key().positions().rows.is_empty()
 
   score_and_lock(edit study, "Ann")

@@ -5,20 +5,20 @@ import random
 
 import blindlabels { Plan, Score, Stamp, Study }
 
-import ./helpers { Design, open_all, signed, tea_plan }
+import ./helpers { Design, open_all, signed, small_plan, small_study }
 
 const older_saves: [(Str, Str)] = embed "older/"
 const first_release: Str = embed "first_release.json"
 
-fn scored_tea_study() -> Study {
-  var study = Study(Plan { ..tea_plan(), repeats: 1 }, "0000000000000003")
+fn scored_small_study() -> Study {
+  var study = small_study()
   study.score("Ann", "992", 5, signed("Ann"))
   study.score("Ann", "925", 0.000001, signed("Ann"))
   study
 }
 
 test "a save loads once it's indented, sorted and escaped, and its scores are written as floats" {
-  study = scored_tea_study()
+  study = scored_small_study()
   sorted = json.sort_keys(study.save()) else panic("a save is JSON")
   rewritten = json.pretty(sorted)
     .replace("Ann", `\u0041nn`)
@@ -176,7 +176,7 @@ fn changes(node: json.Node) -> List<Text> {
 }
 
 test "a save with any value changed, added or taken out is refused" {
-  var study = Study(Plan { ..tea_plan(), balanced: true }, "0000000000000003")
+  var study = small_study(Plan { ..small_plan(), repeats: 2, balanced: true })
   study.score("Ann", "992", 5, signed("Ann"))
   study.override_lock("Ann", "absent \u{fffd}", signed("Dee"))
   saved = json.parse(study.save())

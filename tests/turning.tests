@@ -4,23 +4,21 @@ import blindlabels { Alphabet, Plan, Study }
 
 import ../src/codes { draw_codes, shortest_length }
 import ../src/dice { Dice }
-import ./helpers { random, tea_plan }
+import ./helpers { random, small_plan, small_study }
 
 fn codes_of(study: Study) -> List<Text> {
   study.plan.judges.flat_map(judge => study.sheet(judge).codes)
 }
-
-fn tea_codes(seed: Str) -> List<Text> { codes_of(Study(Plan { ..tea_plan(), repeats: 1 }, seed)) }
 
 fn lots(count: Size) -> Plan {
   Plan { samples: List.filled_by(count, n => "Lot {n + 1}"), judges: ["Ann"], repeats: 0 }
 }
 
 test "a study doesn't have both 896 and 968, and keeps its other codes" {
-  codes = tea_codes("0000000000000118")
+  codes = codes_of(Study(small_plan(), "0000000000000118"))
   expect not codes.has("968")
   expect codes[..2] + codes[3..] == ["124", "896", "466", "853", "992", "140", "642"]
-  expect tea_codes("0000000000000003") == ["992", "925", "247", "343", "968", "124", "474", "255"]
+  expect codes_of(small_study()) == ["992", "925", "247", "343", "968", "124", "474", "255"]
 }
 
 test "three digits hold 90 codes" {

@@ -2,15 +2,10 @@
 
 import blindlabels { Action, Plan, Refusal, Score, Stage, Study }
 
-import ./helpers { close_all, score_and_lock, signed, tea_plan }
-
-const seed = "0000000000000003"
-
-// Ann's codes are 992, 925, 247 and 343, and Bo's are 968, 124, 474 and 255.
-fn pair() -> Study { Study(Plan { ..tea_plan(), repeats: 1 }, seed) }
+import ./helpers { close_all, score_and_lock, signed, small_plan, small_study }
 
 fn balanced_trio() -> Study {
-  Study(Plan { ..tea_plan(), judges: ["Ann", "Bo", "Cy"], repeats: 1, balanced: true }, seed)
+  small_study(Plan { ..small_plan(), judges: ["Ann", "Bo", "Cy"], balanced: true })
 }
 
 fn enter(edit study: Study, judge: Str, scores: [(Str, Score)]) {
@@ -18,7 +13,7 @@ fn enter(edit study: Study, judge: Str, scores: [(Str, Score)]) {
 }
 
 test "a mistyped score is corrected after an unlock" {
-  var study = pair()
+  var study = small_study()
   enter(edit study, "Ann", [("992", 6), ("925", 7), ("247", 5), ("343", 1)])
   study.lock("Ann", signed("Ann"))
   study.unlock("Ann", "343 was mistyped", signed("Dee"))
@@ -36,7 +31,7 @@ test "a mistyped score is corrected after an unlock" {
 }
 
 test "a judge whose lock was overridden can finish after all" {
-  var study = pair()
+  var study = small_study()
   dee = signed("Dee")
   study.score("Bo", "968", 6, signed("Bo"))
   study.override_lock("Bo", "absent", dee)
@@ -53,7 +48,7 @@ test "a judge whose lock was overridden can finish after all" {
 }
 
 test "an unlock needs a judge, a signature, a reason and a lock" {
-  var study = pair()
+  var study = small_study()
   dee = signed("Dee")
   study.lock("Ann", signed("Ann"), allow_unscored: true)
   expect study.unlock("Zed", "a slip", dee) fails :unknown_judge("Zed")
@@ -68,7 +63,7 @@ test "an unlock needs a judge, a signature, a reason and a lock" {
 }
 
 test "they're asked for in that order, at any stage" {
-  var study = each(pair(), balanced_trio())
+  var study = each(small_study(), balanced_trio())
   if each(false, true) {
     close_all(edit study)
     study.open_groups(each("Ann", "Bo"), signed("Dee"))
@@ -80,7 +75,7 @@ test "they're asked for in that order, at any stage" {
 }
 
 test "a judge can be unlocked again, and each step is saved" {
-  var study = pair()
+  var study = small_study()
   dee = signed("Dee")
   steps: List<(Action, Stage)> = [
     (:locked("Ann"), :closed),
@@ -119,7 +114,7 @@ test "a balanced study waits again for a judge who is unlocked" {
 }
 
 test "a judge whose groups are open can't be unlocked" {
-  var study = each(pair(), balanced_trio())
+  var study = each(small_study(), balanced_trio())
   dee = signed("Dee")
   close_all(edit study)
   study.open_groups("Ann", dee)
@@ -142,7 +137,7 @@ test "nor can anyone in a balanced study, once somebody's groups are open" {
 }
 
 test "without balance, another judge's opening doesn't stop an unlock, and their rows stay" {
-  var study = pair()
+  var study = small_study()
   for judge in ["Ann", "Bo"] { score_and_lock(edit study, judge) }
   study.open_groups("Ann", signed("Dee"))
   study.open_identities("Ann", signed("Dee"))
