@@ -88,6 +88,16 @@ test "a Hebrew code stays under Code, and its score after it" {
   expect study.key().csv().lines()[1] == `"Ann","ללג","-2","A",""`
 }
 
+test "a code that's copied from the printed key with its marks is refused" {
+  var study = small_study(Plan { ..small_plan(), alphabet: Alphabet("אבגשל") })
+  marked = "\u{200e}ללג\u{200e}"
+  expect study.sheet("Ann").codes[0] == "ללג"
+  expect study.score("Ann", marked, 5, signed("Ann")) fails :unknown_code(_)
+  study.score("Ann", "ללג", 5, signed("Ann"))
+  force_open(edit study, "Ann")
+  expect "{study.key()}".contains(marked)
+}
+
 table Script    | chars: Str {
   hebrew        | "אבגשל"
   arabic        | "بتجدسع"

@@ -45,6 +45,13 @@ test "a name is passed over if it's a word in any sample's name" {
   }
 }
 
+test "a letter that's joined to a word of another script rules out no group" {
+  var study = with_anns_groups_open(["样品A", "样品B", "样品C"])
+  study.open_identities("Ann", signed("Dee"))
+  expect groups_of(study) == ["A", "C", "B", "C"]
+  expect study.key().rows.filter_map(row => row.sample) == ["样品C", "样品B", "样品A", "样品B"]
+}
+
 test "a Turkish i rules out group I" {
   samples = List.filled_by(8, n => "Lot {n}") + ["Lot {each("İ", "ı")}"]
   groups = groups_of(with_anns_groups_open(samples))

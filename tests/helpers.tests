@@ -85,3 +85,9 @@ pub fn chars_with(property: Str) -> List<Char> {
 
   chars
 }
+
+// The words that a call is refused with, or none if it's accepted.
+pub fn refusal_text<E: Shown>(call: fn() fails E) -> Text? {
+  call() catch refusal { return "{refusal}" }
+  none
+}

@@ -1,6 +1,6 @@
 import blindlabels { Key, KeyRow, Plan, Study }
 
-import ./helpers { force_open, random, signed, tea_study }
+import ./helpers { force_open, random, signed, small_study, tea_study }
 
 test "a sheet prints with room for each score" {
   sheet = tea_study().sheet("Bo")
@@ -41,6 +41,20 @@ test "the key prints as far as it's open, and the log has one line for each even
     "1970-01-01T00:00:00.000Z  Dee overrode Ann's lock: allergy\u{fffd}Dee locked Bo's scores",
     "1970-01-01T00:00:00.000Z  Dee opened Ann's groups",
     "1970-01-01T00:00:00.000Z  Dee opened Ann's identities",
+  ]
+}
+
+test "the log says who took each list, who overrode the split and who locked" {
+  var study = small_study()
+  _ = study.take_filling_list(signed("Eve"))
+  _ = study.take_labeling_list(signed("Fay"))
+  study.override_split("Fay is ill", signed("Eve"))
+  study.lock("Ann", signed("Ann"), allow_unscored: true)
+  expect study.log().map(event => "{event}") == [
+    "1970-01-01T00:00:00.000Z  Eve took the filling list",
+    "1970-01-01T00:00:00.000Z  Fay took the labeling list",
+    "1970-01-01T00:00:00.000Z  Eve overrode the split of the lists: Fay is ill",
+    "1970-01-01T00:00:00.000Z  Ann locked Ann's scores",
   ]
 }
 

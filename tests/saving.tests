@@ -2,7 +2,9 @@ import blindlabels { Action, Alphabet, Event, KeyRow, Plan, Score, Stamp, Study 
 
 import ../src/archive { Archive }
 import ../src/study { reply_to }
-import ./helpers { Design, force_open, open_all, random, signed, tea_plan, tea_study }
+import ./helpers {
+  Design, force_open, open_all, random, refusal_text, signed, small_study, tea_plan, tea_study,
+}
 import ./steps { Step }
 
 const first_release: [u8] = embed "first_release.json"
@@ -49,6 +51,18 @@ test "a saved balanced study is drawn the same again, and still waits" {
   open_all(edit study)
   expect study.key().rows.filter_map(row => row.sample?.first_bytes(1)).join("")
     == initials.replace(" ", "")
+}
+
+test "the small study's save has a known checksum" {
+  checksum = "c8072466d2a3e6a55fac9af77b4e36c81e51871ec3928a8a16e0bd9f7af2734c"
+  expect small_study().save().starts_with("\{\"checksum\":\"{checksum}\",")
+}
+
+test "a save loads with a byte-order mark and a line break, but not twice over or empty" {
+  saved = small_study().save()
+  expect Study.load("\u{feff}{saved}\n").save() == saved
+  expect refusal_text(() => { _ = Study.load(saved.repeat(each(0, 2))) })
+    == "this isn't a saved study, or it has been changed"
 }
 
 test "any name, time and score is kept" (name: Text, at: Moment, score: Score, extra: [u8]) {

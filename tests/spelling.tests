@@ -4,7 +4,7 @@ import unicode
 
 import blindlabels { Plan, Study }
 
-import ./helpers { chars_with, random, signed, tea_plan, tea_study }
+import ./helpers { chars_with, random, refusal_text, signed, small_study, tea_plan, tea_study }
 
 test "a judge gets no list by signing in capitals, or without accents" {
   var study = Study(Plan { ..tea_plan(), judges: ["Ayşe Yıldız", "Bo"] }, random)
@@ -46,6 +46,16 @@ test "two helpers whose names are close need no override" {
   var study = tea_study()
   _ = study.take_filling_list(signed(first))
   _ = study.take_labeling_list(signed(second))
+}
+
+test "Søren isn't Soren, and Müller is Muller but not Mueller" {
+  var study = small_study()
+  _ = study.take_filling_list(signed("Søren"))
+  _ = study.take_labeling_list(signed("Soren"))
+  _ = study.take_filling_list(signed("Müller"))
+  _ = study.take_labeling_list(signed("Mueller"))
+  expect refusal_text(() => { _ = study.take_labeling_list(signed("Muller")) })
+    == "Muller has the other list, and needs an override to have both"
 }
 
 // How a plan, and the two lists, take two names.
