@@ -8,7 +8,7 @@
 part lemmas/balance, lemmas/triangles
 
 import ./dice { Dice, is_shuffle }
-import ./edition { Edition, latest }
+import ./edition { Edition }
 import ./order { serves_all, turns_had, with_repeats }
 
 // Returns an order for each judge. Taken alone, each is as likely as it is from `draw_order`.
@@ -17,7 +17,7 @@ pub fn draw_balanced_orders(
   repeats: Size,
   judge_count: Size,
   edit dice: Dice,
-  edition: Edition = latest,
+  edition: Edition,
 ) -> List<List<Int>> {
   require sample_count >= 1
   claim result.size == judge_count
@@ -26,9 +26,9 @@ pub fn draw_balanced_orders(
   }
 
   claim is_within(1, result, sample_count, sample_count + repeats)
-  claim if evens_triangles(sample_count, repeats, edition) { are_triangles_within(1, result) }
+  claim if is_even_triangle_test(sample_count, repeats, edition) { are_triangles_within(1, result) }
 
-  spec is_triangle = evens_triangles(sample_count, repeats, edition)
+  spec is_triangle = is_even_triangle_test(sample_count, repeats, edition)
   var orders = List<List<Int>>()
   while orders.size < judge_count {
     // Whole squares are exactly balanced, so only the last part of one can leave a gap.
@@ -62,8 +62,9 @@ pub fn draw_balanced_orders(
   dealt
 }
 
-fn evens_triangles(sample_count: Size, repeats: Size, edition: Edition) -> Bool {
-  sample_count == 2 and repeats == 1 and edition != :first
+// Whether this is a triangle test whose six orders have to be served evenly.
+pub fn is_even_triangle_test(sample_count: Size, repeats: Size, edition: Edition) -> Bool {
+  sample_count == 2 and repeats == 1 and edition.evens_triangles
 }
 
 // Returns the patterns to use with one ring.
@@ -78,14 +79,14 @@ fn draw_patterns(
     pattern.size == sample_count + repeats and is_pattern(pattern, sample_count)
   }
 
-  claim if evens_triangles(sample_count, repeats, edition) {
+  claim if is_even_triangle_test(sample_count, repeats, edition) {
     every at in 0..3 { triangles(result, 1, at) == 1 }
   }
 
   if repeats == 0 { return williams_patterns(sample_count) }
 
   // A triangle test has a square for each position of the odd cup. Those are its six orders.
-  if evens_triangles(sample_count, repeats, edition) {
+  if is_even_triangle_test(sample_count, repeats, edition) {
     positions = dice.permutation(3)
     patterns = positions.map(odd_at => List.filled_by(3, at => Int(at == odd_at)))
     proof three_odd_cups(positions, patterns)

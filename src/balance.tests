@@ -1,10 +1,11 @@
+import ./edition { latest }
 import ./order { draw_order }
 
 fn spread(counts: [Int]) -> Int { (counts.max() else 0) - (counts.min() else 0) }
 
 fn expect_balance(sample_count: Size, repeats: Size, judge_count: Size, random: [u8]) {
   var dice = Dice(random, "test")
-  orders = draw_balanced_orders(sample_count, repeats, judge_count, edit dice)
+  orders = draw_balanced_orders(sample_count, repeats, judge_count, edit dice, latest)
   expect orders.size == judge_count
 
   var cups = List.filled(sample_count, 0)
@@ -59,7 +60,7 @@ fn expect_balanced_neighbors(sample_count: Size, judge_count: Size, random: [u8]
     }
   }
 
-  for order in draw_balanced_orders(sample_count, 0, judge_count, edit dice) {
+  for order in draw_balanced_orders(sample_count, 0, judge_count, edit dice, latest) {
     for at in 1..order.size { pairs[(order[at - 1], order[at])] += 1 }
   }
 
@@ -85,7 +86,7 @@ test "a triangle test of any size serves its six orders evenly" (
   random: [u8],
 ) {
   var dice = Dice(random, "test")
-  orders = draw_balanced_orders(2, 1, judge_count, edit dice)
+  orders = draw_balanced_orders(2, 1, judge_count, edit dice, latest)
   six: List<List<Int>> = [[1, 0, 0], [0, 1, 0], [0, 0, 1], [0, 1, 1], [1, 0, 1], [1, 1, 0]]
   expect spread(six.map(order => orders.count(served => served == order))) <= 1
   expect_balance(2, 1, judge_count, random)
@@ -105,7 +106,7 @@ test "taken alone, a judge gets each order as often as without balance" {
   var seats = List.filled(judge_count, Map<List<Int>, Int>())
   for _ in 0..6000 {
     alone.increment(draw_order(sample_count, repeats, edit dice))
-    for seat, order in draw_balanced_orders(sample_count, repeats, judge_count, edit dice) {
+    for seat, order in draw_balanced_orders(sample_count, repeats, judge_count, edit dice, latest) {
       seats[seat].increment(order)
     }
   }
@@ -117,7 +118,8 @@ test "any two judges are as likely as any others to share a square" {
   // Three of the four judges share one, and so have their twins in the same places.
   var dice = Dice("random", "test"), counts = Map<(Int, Int), Int>()
   for _ in 0..3000 {
-    twins = draw_balanced_orders(3, 6, 4, edit dice).map(order => order.map(s => order.find(s)))
+    twins =
+      draw_balanced_orders(3, 6, 4, edit dice, latest).map(order => order.map(s => order.find(s)))
     for a in 0..4 {
       for b in 0..a {
         if twins[a] == twins[b] { counts.increment((a, b)) }

@@ -8,7 +8,7 @@ part lemmas/codes
 
 import ./alphabet { Alphabet }
 import ./dice { Dice }
-import ./edition { Edition, latest }
+import ./edition { Edition }
 
 // How many default codes one digit holds, then two, and so on, if a study may have just one of each
 // pair that turn into each other. The last is more than a list can hold.
@@ -57,11 +57,11 @@ pub spec fn are_all_upright(codes: [Text]) -> Bool {
 
 // Whether codes have to stay apart when they're turned over.
 pub fn minds_turning(alphabet: Alphabet, edition: Edition) -> Bool {
-  edition != :first and alphabet.chars == Alphabet.digits().chars
+  edition.keeps_codes_upright and alphabet.chars == Alphabet.digits().chars
 }
 
 // Returns the fewest characters that leave room for this many codes.
-pub fn shortest_length(alphabet: Alphabet, count: Size, edition: Edition = latest) -> Int {
+pub fn shortest_length(alphabet: Alphabet, count: Size, edition: Edition) -> Int {
   claim result >= 1
 
   if minds_turning(alphabet, edition) { return 1 + upright_room.count(room => room < count) }
@@ -90,7 +90,7 @@ pub fn draw_codes(
   length: Size,
   count: Size,
   edit dice: Dice,
-  edition: Edition = latest,
+  edition: Edition,
 ) -> List<Text> {
   require length >= shortest_length(alphabet, count, edition)
   claim result.size == count and are_all_apart(result)

@@ -1,5 +1,7 @@
 import sim
 
+import ./edition { latest }
+
 // The rule in SPEC.md's words, with no checksum in it.
 fn can_be_confused(first: Str, second: Str) -> Bool {
   a = first.char_list()
@@ -22,9 +24,9 @@ fn first_letters(count: Size) -> Alphabet { Alphabet("AЖ3茶CEFHJKMN".first_cha
 test "no two codes can be confused" (random: [u8]) {
   alphabet = first_letters(2 + Sim.below(11))
   count = Sim.below(40)
-  length = shortest_length(alphabet, count) + Sim.below(2)
+  length = shortest_length(alphabet, count, latest) + Sim.below(2)
   var dice = Dice(random, "test")
-  codes = draw_codes(alphabet, length, count, edit dice)
+  codes = draw_codes(alphabet, length, count, edit dice, latest)
   expect codes.size == count
   for at, code in codes {
     expect code.char_count() == length and code.chars.all(c => alphabet.chars.has(c))
@@ -41,17 +43,18 @@ test "the shortest length grows exactly when the codes run out" {
     if try_code(base, length, edit dice) is some(code) { found.add(code) }
   }
 
-  expect shortest_length(first_letters(base), found.size) <= length
-  expect shortest_length(first_letters(base), found.size + 1) > length
+  expect shortest_length(first_letters(base), found.size, latest) <= length
+  expect shortest_length(first_letters(base), found.size + 1, latest) > length
 }
 
-expect shortest_length(Alphabet.digits(), 90) == 3 and shortest_length(Alphabet.digits(), 91) == 4
+expect shortest_length(Alphabet.digits(), 90, latest) == 3
+  and shortest_length(Alphabet.digits(), 91, latest) == 4
 
 expect shortest_length(Alphabet.digits(), 91, :first) == 3
   and shortest_length(Alphabet.digits(), 92, :first) == 4
 
-expect shortest_length(Alphabet.digits(), 1 << 56) == 18
-expect shortest_length(Alphabet("01"), 1 << 56) == 58
+expect shortest_length(Alphabet.digits(), 1 << 56, latest) == 18
+expect shortest_length(Alphabet("01"), 1 << 56, latest) == 58
 
 // Counts the codes whose turned form is a code too, or with `is_own`, is the same code. It fills in
 // the digits from both ends, and keeps only the two checksums.

@@ -1,28 +1,35 @@
-// The rules that a study was drawn under. A saved study is drawn again, and its log replayed, under
-// its own edition, since its codes are on the cups already and refusing it would only lose the key.
-// So an edition that has been released mustn't change.
+// The rules that have changed between releases. Every difference between editions is stated here.
+//
+// A saved study is drawn again, and its log replayed, under its own edition, since its codes are on
+// the cups already and refusing it would only lose the key. So an edition that has been released
+// mustn't change.
 
-import ./reading
+import ./reading { letters_key, one_i_key, spelling_key }
 
-// The first edition knew a name, and a person, only by `spelling_key`. It let a code be another
-// upside down, and left the odd cups of a balanced triangle test to chance.
-pub type Edition = first | second
+// The columns are the rules of the draw: whether no default code may be another upside down, and
+// whether a balanced triangle test serves its six orders evenly.
+pub table Edition | keeps_codes_upright: Bool | evens_triangles: Bool {
+  first           | false                     | false
+  second          | true                      | true
+}
 
 // Every new study is of this edition, and every new call follows it, even on an older study.
 pub const latest = Edition.second
 
-// A plan can't have two samples or two judges with the same key.
+// The rule on names in a plan, which can't have two samples or two judges with the same key.
 pub fn Edition.name_key(self, name: Str) -> Text {
   match self {
-    :first => reading.spelling_key(name)
-    :second => reading.name_key(name)
+    :first => spelling_key(name)
+    :second => one_i_key(name)
   }
 }
 
-// To the two lists, names with the same key are one person's.
+// The rule on names for the two lists, which take names with the same key for one person's. A new
+// edition may join names that an earlier one kept apart, but never part names that it joined, or a
+// new call could leave a log that the study's own edition refuses to replay.
 pub fn Edition.person_key(self, name: Str) -> Text {
   match self {
-    :first => reading.spelling_key(name)
-    :second => reading.person_key(name)
+    :first => spelling_key(name)
+    :second => letters_key(name)
   }
 }

@@ -1,6 +1,6 @@
 // Names a study's anonymous groups, so that nobody takes a group for a sample.
 
-import ./reading { name_key, word_keys }
+import ./reading { one_i_key, word_keys }
 
 pub type GroupNames {
   pub readonly names: List<Text>,        // The first group's name, then the second's, and so on.
@@ -12,7 +12,7 @@ pub type GroupNames {
 pub fn GroupNames.new(count: Size, others: [Text]) -> GroupNames {
   claim result.names.size == count
   claim result.names == names_left(count + result.passed_over.size, others)
-  claim every name in result.names { not has_word(others, name_key(name)) }
+  claim every name in result.names { not has_word(others, one_i_key(name)) }
 
   taken = keys_of_words(others)
   var names = List<Text>(), passed_over = List<Text>()
@@ -29,7 +29,7 @@ pub fn GroupNames.new(count: Size, others: [Text]) -> GroupNames {
       letters_differ(earlier + 1, number + 1)
     }
 
-    if taken.has(name_key(name)) { passed_over.push(name) } else { names.push(name) }
+    if taken.has(one_i_key(name)) { passed_over.push(name) } else { names.push(name) }
   }
 
   GroupNames { names, passed_over }
@@ -52,7 +52,7 @@ pub spec fn has_word(others: [Text], key: Str) -> Bool {
 spec fn names_left(end: Int, others: [Text]) -> [Text] {
   if end <= 0 or end > 1 << 56 { return [] }
   name = series_name(end - 1)
-  names_left(end - 1, others) + if has_word(others, name_key(name)) { [] } else { [name] }
+  names_left(end - 1, others) + if has_word(others, one_i_key(name)) { [] } else { [name] }
 }
 
 pub proof fn names_ignore_the_order(a: [Text], b: [Text]) {

@@ -3,7 +3,7 @@
 import json
 
 import ./alphabet { Alphabet }
-import ./balance { are_triangles_within, draw_balanced_orders, is_within }
+import ./balance { are_triangles_within, draw_balanced_orders, is_even_triangle_test, is_within }
 import ./codes { are_all_apart, are_all_upright, are_apart, draw_codes, minds_turning }
 import ./dice { Dice, is_shuffle }
 import ./edition { Edition }
@@ -100,7 +100,7 @@ fn orders_for(
   }
 
   claim if balanced { is_within(1, result, sample_count, sample_count + repeats) }
-  claim if balanced and sample_count == 2 and repeats == 1 and edition != :first {
+  claim if balanced and is_even_triangle_test(sample_count, repeats, edition) {
     are_triangles_within(1, result)
   }
 

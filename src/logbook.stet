@@ -4,7 +4,7 @@ part lemmas/logbook
 
 import ./edition { Edition, latest }
 import ./event { Action, Event, Score }
-import ./reading { is_blank, person_key, spelling_key }
+import ./reading { is_blank, spelling_key }
 import ./refusal { Refusal }
 
 // How far a judge has got. Scoring is closed by a lock or an override, until that's taken back.
@@ -129,7 +129,7 @@ pub spec fn did(log: [Event], rules: Edition, person: Str, action: Action) -> Bo
 
 pub spec fn overrode_split(log: [Event], person: Str) -> Bool {
   any event in log {
-    event.action is :overrode_split(_) and person_key(event.stamp.by) == person
+    event.action is :overrode_split(_) and latest.person_key(event.stamp.by) == person
   }
 }
 
@@ -137,7 +137,9 @@ spec fn keeps_split(log: [Event], rules: Edition) -> Bool {
   opaque
   every filled in log {
     every labeled in log {
-      if are_both_lists(filled, labeled, rules) { overrode_split(log, person_key(filled.stamp.by)) }
+      if are_both_lists(filled, labeled, rules) {
+        overrode_split(log, latest.person_key(filled.stamp.by))
+      }
     }
   }
 }
@@ -201,7 +203,7 @@ pub fn Logbook.add(edit self, event: Event, rules: Edition) fails Refusal {
     }
     :overrode_split(reason) => {
       if is_blank(reason) { fail :no_reason }
-      @excused.add(person_key(signer))
+      @excused.add(latest.person_key(signer))
     }
     :scored(judge, code, score) => {
       @check_scoring(judge)
@@ -257,7 +259,7 @@ pub spec fn Logbook.refusal_of(self, event: Event, rules: Edition) -> Refusal? {
   signer = event.stamp.by
   if spelling_key(signer).is_empty() { return :unsigned }
   holder = (rules, rules.person_key(signer))
-  is_excused = @excused.has(person_key(signer))
+  is_excused = @excused.has(latest.person_key(signer))
   match event.action {
     :took_filling_list if @labelers.has(holder) and not is_excused => :has_other_list(signer)
     :took_labeling_list if @fillers.has(holder) and not is_excused => :has_other_list(signer)
@@ -291,7 +293,7 @@ pub spec fn Logbook.keeps_closed_scores(self, earlier: Logbook) -> Bool {
 
 // The signer is one of those who have the other list, and hasn't overridden the split.
 fn Logbook.is_barred(self, signer: Str, holders: Set<(Edition, Text)>, rules: Edition) -> Bool {
-  holders.has((rules, rules.person_key(signer))) and not @excused.has(person_key(signer))
+  holders.has((rules, rules.person_key(signer))) and not @excused.has(latest.person_key(signer))
 }
 
 fn keys_of(signer: Str) -> List<(Edition, Text)> {

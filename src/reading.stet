@@ -1,4 +1,7 @@
 // Text as a person reads it. What's pasted or read from a file often has more in it than that.
+//
+// Each of the three keys overlooks more than the one before it. src/edition.stet says which of them
+// a plan goes by, and which the two lists do.
 
 import unicode
 
@@ -12,11 +15,11 @@ pub fn spelling_key(name: Str) -> Text {
 }
 
 // Like `spelling_key`, but I, ı, İ and i are one letter, since Turkish pairs them another way.
-pub fn name_key(name: Str) -> Text { with_one_i(spelling_key(name)) }
+pub fn one_i_key(name: Str) -> Text { with_one_i(spelling_key(name)) }
 
-// Like `name_key`, but only letters and digits count, if there are any. Spaces, signs, and accents
+// Like `one_i_key`, but only letters and digits count, if there are any. Spaces, signs, and accents
 // on Latin or Greek letters come and go as a person signs, where other scripts' marks spell a name.
-pub fn person_key(name: Str) -> Text { letters_and_digits(name_key(name)) }
+pub fn letters_key(name: Str) -> Text { letters_and_digits(one_i_key(name)) }
 
 // The result has each accent as a character of its own.
 fn with_one_i(lower_case: Str) -> Text {
@@ -47,7 +50,7 @@ fn letters_and_digits(key: Str) -> Text {
   kept
 }
 
-pub fn word_keys(name: Str) -> List<Text> { words_of(name).map(word => name_key(word)) }
+pub fn word_keys(name: Str) -> List<Text> { words_of(name).map(word => one_i_key(word)) }
 
 // A word is a whole run of letters, of any script, with their accents. Characters that can't be
 // seen are left out, and don't end one.

@@ -13,7 +13,7 @@ import ./key { Key, KeyRow }
 import ./layout { Layout, sample_under_code }
 import ./logbook { Logbook, Stage, did, is_closed, last_score, overrode_split }
 import ./plan { Plan, PlanError, are_good_names, can_be_run, min_random_bytes, shape_of }
-import ./reading { is_blank, name_key, person_key, spelling_key }
+import ./reading { is_blank, one_i_key, spelling_key }
 import ./refusal { Refusal }
 import ./sheet { Sheet }
 
@@ -64,7 +64,7 @@ pub fn Study.new(take plan: Plan, random: [u8]) -> Study fails PlanError {
   claim if succeeds { identical(result.plan, old plan) and result.log().is_empty() }
   claim if succeeds { result.edition == latest }
   claim if succeeds {
-    every group in result.group_names.names { not has_word(result.plan.samples, name_key(group)) }
+    every group in result.group_names.names { not has_word(result.plan.samples, one_i_key(group)) }
   }
 
   claim if succeeds

@@ -28,7 +28,7 @@ spec fn Study.is_helper(self, stamp: Stamp) -> Bool {
 
 // A helper signs, who hasn't taken the other list or else has overridden the split.
 spec fn Study.may_take_list(self, stamp: Stamp, other: Action) -> Bool {
-  person = person_key(stamp.by)
+  person = latest.person_key(stamp.by)
   @is_helper(stamp) and (not did(@log(), latest, person, other) or overrode_split(@log(), person))
 }
 

@@ -4,6 +4,7 @@ import blindlabels { Alphabet, Plan, Study }
 
 import ../src/codes { draw_codes, shortest_length }
 import ../src/dice { Dice }
+import ../src/edition { latest }
 import ./helpers { random, small_plan, small_study }
 
 fn codes_of(study: Study) -> List<Text> {
@@ -72,7 +73,7 @@ test "a study has the codes that it had before the rule, but for those that turn
   servings: Servings,
   seed: u32,
 ) {
-  length = shortest_length(Alphabet.digits(), servings)
+  length = shortest_length(Alphabet.digits(), servings, latest)
   var dice = Dice(seed.zero_pad(16), "codes")
   before = draw_codes(Alphabet.digits(), length, servings, edit dice, :first)
   plan = Plan { ..lots(1), repeats: servings - 1, code_length: length }

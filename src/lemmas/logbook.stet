@@ -3,7 +3,7 @@
 part of logbook
 
 spec fn may_take(log: [Event], rules: Edition, name: Str, other: Action) -> Bool {
-  not did(log, rules, rules.person_key(name), other) or overrode_split(log, person_key(name))
+  not did(log, rules, rules.person_key(name), other) or overrode_split(log, latest.person_key(name))
 }
 
 proof fn split_is_kept(log: [Event], edition: Edition, event: Event, rules: Edition) {
@@ -20,16 +20,16 @@ proof fn split_is_kept(log: [Event], edition: Edition, event: Event, rules: Edit
 
   // An override stays on record.
   prove every earlier in log {
-    if overrode_split(log, person_key(earlier.stamp.by)) {
-      overrode_split(log + [event], person_key(earlier.stamp.by))
+    if overrode_split(log, latest.person_key(earlier.stamp.by)) {
+      overrode_split(log + [event], latest.person_key(earlier.stamp.by))
     }
   }
 
   // Whoever already has the other list has an override, under any of their names.
   prove every at, earlier in log {
     if are_both_lists(earlier, event, edition) or are_both_lists(event, earlier, edition) {
-      overrode_split(log + [event], person_key(event.stamp.by))
-        and overrode_split(log + [event], person_key(earlier.stamp.by))
+      overrode_split(log + [event], latest.person_key(event.stamp.by))
+        and overrode_split(log + [event], latest.person_key(earlier.stamp.by))
     }
   } by {
     if are_both_lists(earlier, event, edition) or are_both_lists(event, earlier, edition) {
@@ -43,6 +43,6 @@ proof fn holder_is_excused(log: [Event], at: Size, edition: Edition, event: Even
   require at < log.size and (rules == latest or rules == edition)
   require edition.person_key(log[at].stamp.by) == edition.person_key(event.stamp.by)
   require may_take(log, rules, event.stamp.by, other: log[at].action)
-  claim overrode_split(log + [event], person_key(event.stamp.by))
-  claim person_key(log[at].stamp.by) == person_key(event.stamp.by)
+  claim overrode_split(log + [event], latest.person_key(event.stamp.by))
+  claim latest.person_key(log[at].stamp.by) == latest.person_key(event.stamp.by)
 }
