@@ -1,17 +1,15 @@
 // The record of a study, and the rules on what may follow what. It knows nothing of the key.
 
-part lemmas/logbook
-
-import ./edition { Edition, latest }
+import ./edition { Edition }
 import ./event { Action, Event, Score }
 import ./reading { is_blank, spelling_key }
 import ./refusal { Refusal }
+import ./split { Split, may_take }
 
 // How far a judge has got. Scoring is closed by a lock or an override, until that's taken back.
 pub type Stage = scoring | closed | groups_open | identities_open
 
 pub type Logbook {
-  pub readonly edition: Edition,
   pub readonly events: List<Event> = [],
   pub readonly awaited: List<Text>,  // No groups open until all of these judges are closed.
   awaited_set: Set<Text>,            // The same, to look one up.
@@ -19,11 +17,7 @@ pub type Logbook {
   has_opening: Bool = false,         // Somebody's groups are open.
   stages: Map<Text, Stage> = Map(),
   scores: Map<(Text, Text), Score> = Map(),  // By judge and code.
-
-  // Who has taken each list, by their key in each edition, and who may have both, by `person_key`.
-  fillers: Set<(Edition, Text)> = Set(),
-  labelers: Set<(Edition, Text)> = Set(),
-  excused: Set<Text> = Set(),
+  split: Split = Split(),
 }
   // The other fields only repeat what the events say.
   claim every judge: Text { (@stage(judge) != :scoring) == is_closed(@events, judge) }
@@ -46,20 +40,7 @@ pub type Logbook {
     every code: Text { @score(judge, code) == last_score(@events, judge, code) }
   }
 
-  claim every person: Text {
-    every rules: Edition {
-      @fillers.has((rules, person)) == did(@events, rules, person, :took_filling_list)
-    }
-  }
-  claim every person: Text {
-    every rules: Edition {
-      @labelers.has((rules, person)) == did(@events, rules, person, :took_labeling_list)
-    }
-  }
-  claim every person: Text { @excused.has(person) == overrode_split(@events, person) }
-
-  // Whoever took both lists has an override of their own on record.
-  claim keeps_split(@events, @edition)
+  claim @split.agrees_with(@events)
 
   // Every opening comes after a lock or override of that judge's that hasn't been taken back.
   claim every at, event in @events {
@@ -120,36 +101,6 @@ spec fn opens(action: Action, judge: Str) -> Bool {
   action is :opened_groups(name) | :opened_identities(name) and name == judge
 }
 
-// Here and below, `person` is the `person_key` of a stamp's name.
-pub spec fn did(log: [Event], rules: Edition, person: Str, action: Action) -> Bool {
-  any event in log {
-    event.action == action and rules.person_key(event.stamp.by) == person
-  }
-}
-
-pub spec fn overrode_split(log: [Event], person: Str) -> Bool {
-  any event in log {
-    event.action is :overrode_split(_) and latest.person_key(event.stamp.by) == person
-  }
-}
-
-spec fn keeps_split(log: [Event], rules: Edition) -> Bool {
-  opaque
-  every filled in log {
-    every labeled in log {
-      if are_both_lists(filled, labeled, rules) {
-        overrode_split(log, latest.person_key(filled.stamp.by))
-      }
-    }
-  }
-}
-
-spec fn are_both_lists(filled: Event, labeled: Event, rules: Edition) -> Bool {
-  filled.action == :took_filling_list
-    and labeled.action == :took_labeling_list
-    and rules.person_key(filled.stamp.by) == rules.person_key(labeled.stamp.by)
-}
-
 pub spec fn last_score(log: [Event], judge: Str, code: Str) -> Score? {
   last = try log.last()
   if last.action is :scored(name, scored, score) and name == judge and scored == code {
@@ -159,13 +110,8 @@ pub spec fn last_score(log: [Event], judge: Str, code: Str) -> Score? {
   last_score(log[..log.size - 1], judge, code)
 }
 
-pub fn Logbook.new(edition: Edition, awaited: [Text]) -> Logbook {
-  Logbook {
-    edition,
-    awaited: copy awaited,
-    awaited_set: Set.of(awaited),
-    unfinished: Set.of(awaited),
-  }
+pub fn Logbook.new(awaited: [Text]) -> Logbook {
+  Logbook { awaited: copy awaited, awaited_set: Set.of(awaited), unfinished: Set.of(awaited) }
 }
 
 pub fn Logbook.stage(self, judge: Str) -> Stage { @stages.get(judge) else :scoring }
@@ -181,29 +127,21 @@ pub fn Logbook.still_scoring(self) -> List<Text> {
 
 pub fn Logbook.score(self, judge: Str, code: Str) -> Score? { @scores.get((judge, code)) }
 
-pub fn Logbook.add(edit self, event: Event, rules: Edition) fails Refusal {
-  require rules == latest or rules == @edition
+// `checked_under` is the edition that says which names are one person's.
+pub fn Logbook.add(edit self, event: Event, checked_under: Edition) fails Refusal {
   claim if succeeds { @events == old @events + [event] } else { identical(self, old self) }
-  claim @keeps_closed_scores(old self) and @awaited == old @awaited and @edition == old @edition
-  claim succeeds == ((old self).refusal_of(event, rules) is none)
-  claim if fails refusal { (old self).refusal_of(event, rules) == refusal }
+  claim @keeps_closed_scores(old self) and @awaited == old @awaited
+  claim succeeds == ((old self).refusal_of(event, checked_under) is none)
+  claim if fails refusal { (old self).refusal_of(event, checked_under) == refusal }
 
   signer = event.stamp.by
   if spelling_key(signer).is_empty() { fail :unsigned }
   match event.action {
-    :took_filling_list => {
-      if @is_barred(signer, @labelers, rules) { fail :has_other_list(signer) }
-      prove may_take(@events, rules, signer, other: :took_labeling_list)
-      @fillers.extend(keys_of(signer))
-    }
-    :took_labeling_list => {
-      if @is_barred(signer, @fillers, rules) { fail :has_other_list(signer) }
-      prove may_take(@events, rules, signer, other: :took_filling_list)
-      @labelers.extend(keys_of(signer))
-    }
+    :took_filling_list => @split.give_filling_list(signer, checked_under)
+    :took_labeling_list => @split.give_labeling_list(signer, checked_under)
     :overrode_split(reason) => {
       if is_blank(reason) { fail :no_reason }
-      @excused.add(latest.person_key(signer))
+      @split.excuse(signer)
     }
     :scored(judge, code, score) => {
       @check_scoring(judge)
@@ -250,19 +188,20 @@ pub fn Logbook.add(edit self, event: Event, rules: Edition) fails Refusal {
     }
   }
 
-  proof split_is_kept(@events, @edition, event, rules)
   @events.push(event)
 }
 
 // Why the event can't be added, or none if it can.
-pub spec fn Logbook.refusal_of(self, event: Event, rules: Edition) -> Refusal? {
+pub spec fn Logbook.refusal_of(self, event: Event, checked_under: Edition) -> Refusal? {
   signer = event.stamp.by
   if spelling_key(signer).is_empty() { return :unsigned }
-  holder = (rules, rules.person_key(signer))
-  is_excused = @excused.has(latest.person_key(signer))
   match event.action {
-    :took_filling_list if @labelers.has(holder) and not is_excused => :has_other_list(signer)
-    :took_labeling_list if @fillers.has(holder) and not is_excused => :has_other_list(signer)
+    :took_filling_list
+      if not may_take(@events, checked_under, signer, other: :took_labeling_list) =>
+        :has_other_list(signer)
+    :took_labeling_list
+      if not may_take(@events, checked_under, signer, other: :took_filling_list) =>
+        :has_other_list(signer)
     :overrode_split(reason) | :overrode_lock(_, reason) | :unlocked(_, reason)
       if is_blank(reason) => :no_reason
     :unlocked(judge, _) if @stage(judge) == :scoring => :not_locked(judge)
@@ -289,15 +228,6 @@ pub spec fn Logbook.keeps_closed_scores(self, earlier: Logbook) -> Bool {
         and every code: Text { @score(judge, code) == earlier.score(judge, code) }
     }
   }
-}
-
-// The signer is one of those who have the other list, and hasn't overridden the split.
-fn Logbook.is_barred(self, signer: Str, holders: Set<(Edition, Text)>, rules: Edition) -> Bool {
-  holders.has((rules, rules.person_key(signer))) and not @excused.has(latest.person_key(signer))
-}
-
-fn keys_of(signer: Str) -> List<(Edition, Text)> {
-  Edition.all.map(rules => (rules, rules.person_key(signer)))
 }
 
 fn Logbook.check_scoring(self, judge: Str) fails Refusal {

@@ -38,7 +38,7 @@ pub fn Study.load(saved: [u8]) -> Study fails LoadError {
   // If a later release drew another way, its key would be wrong about the cups that were served.
   if study.draw_digest() != archive.layout_digest { fail :drawn_differently }
   for event in archive.log {
-    study.apply(event, rules: study.edition) catch e { fail :impossible("{e}") }
+    study.apply(event, checked_under: study.edition) catch e { fail :impossible("{e}") }
   }
 
   study

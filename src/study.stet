@@ -11,15 +11,16 @@ import ./event { Action, Event, Score, Stamp }
 import ./groups { GroupNames, has_word }
 import ./key { Key, KeyRow }
 import ./layout { Layout, sample_under_code }
-import ./logbook { Logbook, Stage, did, is_closed, last_score, overrode_split }
+import ./logbook { Logbook, Stage, is_closed, last_score }
 import ./plan { Plan, PlanError, are_good_names, can_be_run, min_random_bytes, shape_of }
 import ./reading { is_blank, one_i_key, spelling_key }
 import ./refusal { Refusal }
 import ./sheet { Sheet }
+import ./split { keeps_split, may_take, split_is_kept }
 
 pub type Study {
   pub readonly plan: Plan,
-  edition: Edition,
+  edition: Edition,        // The rules that it was drawn under.
   seats: Map<Text, Size>,  // A judge's seat is their position in the plan.
   random: List<u8>,
   layout: Layout,
@@ -31,7 +32,6 @@ pub type Study {
   claim @layout.sheet_size == @plan.samples.size + @plan.repeats
   claim @group_names.names.size == @plan.samples.size
   claim are_good_names(@plan.samples, @edition) and are_good_names(@plan.judges, @edition)
-  claim @logbook.edition == @edition
   claim @logbook.awaited == if @plan.balanced { @plan.judges } else { [] }
   claim if @plan.balanced {
     is_within(1, @layout.orders, @layout.sample_count, @layout.sheet_size)
@@ -43,6 +43,9 @@ pub type Study {
       not is_among(event.stamp.by, @plan.judges, @edition)
     }
   }
+
+  // Whoever took both lists has an override of their own on record.
+  claim keeps_split(@logbook.events, @edition)
 
   // The key never changes, the log only grows, and a lock or an override holds until an unlock.
   claim every pub method {
@@ -84,11 +87,7 @@ fn draw(take plan: Plan, random: [u8], edition: Edition) -> Study fails PlanErro
   seats = seats_of(plan.judges)
 
   // In a balanced study, some judges' rows give away the orders of the rest.
-  logbook = if plan.balanced {
-    Logbook(edition, awaited: plan.judges)
-  } else {
-    Logbook(edition, awaited: [])
-  }
+  logbook = if plan.balanced { Logbook(awaited: plan.judges) } else { Logbook(awaited: []) }
 
   Study { plan, edition, seats, random: copy random, layout, group_names, logbook }
 }
@@ -140,7 +139,7 @@ pub fn Study.take_filling_list(edit self, stamp: Stamp) -> FillingList fails Ref
     result.rows.sorted((a, b) => (a.sample[..], a.cup) < (b.sample[..], b.cup))
   }
 
-  @apply(Event { stamp, action: :took_filling_list })
+  @record(stamp, :took_filling_list)
   FillingList { rows: @filling_rows() }
 }
 
@@ -179,7 +178,7 @@ pub fn Study.take_labeling_list(edit self, stamp: Stamp) -> LabelingList fails R
   claim if succeeds { @logged(old self, stamp, :took_labeling_list) }
   claim if succeeds { @is_labeling_list(result.rows) }
 
-  @apply(Event { stamp, action: :took_labeling_list })
+  @record(stamp, :took_labeling_list)
   LabelingList { rows: @labeling_rows() }
 }
 
@@ -221,7 +220,7 @@ pub fn Study.override_split(edit self, reason: Str, stamp: Stamp) fails Refusal 
     }
   }
 
-  @apply(Event { stamp, action: :overrode_split(reason) })
+  @record(stamp, :overrode_split(reason))
 }
 
 // A second score for a code replaces the first, and both stay in the log.
@@ -232,7 +231,7 @@ pub fn Study.score(edit self, judge: Str, code: Str, score: Score, stamp: Stamp)
     == (is_signed(stamp) and (old self).is_at(judge, :scoring) and @sheet(judge).codes.has(printed))
   claim if succeeds { @logged(old self, stamp, :scored(judge, printed, score)) }
 
-  @apply(Event { stamp, action: :scored(judge, @plan.alphabet.normalize(code), score) })
+  @record(stamp, :scored(judge, @plan.alphabet.normalize(code), score))
 }
 
 // Ends a judge's scoring. An opening makes that final, so a missing score is refused by default.
@@ -255,7 +254,7 @@ pub fn Study.lock(edit self, judge: Str, stamp: Stamp, allow_unscored: Bool = fa
     if not codes.is_empty() { fail :unscored(codes) }
   }
 
-  @apply(Event { stamp, action: :locked(judge) })
+  @record(stamp, :locked(judge))
 }
 
 // Stands in for a judge's lock. It ends their scoring too, since later scores might not be blind.
@@ -269,7 +268,7 @@ pub fn Study.override_lock(edit self, judge: Str, reason: Str, stamp: Stamp) fai
     (old self).refusal_of(judge, stamp, :overrode_lock(judge, reason)) == why
   }
 
-  @apply(Event { stamp, action: :overrode_lock(judge, reason) })
+  @record(stamp, :overrode_lock(judge, reason))
 }
 
 // Takes back a judge's lock or override, so that they're scoring again. It's too late once their
@@ -296,7 +295,7 @@ pub fn Study.unlock(edit self, judge: Str, reason: Str, stamp: Stamp) fails Refu
     }
   }
 
-  @apply(Event { stamp, action: :unlocked(judge, reason) })
+  @record(stamp, :unlocked(judge, reason))
 }
 
 // Adds a judge's rows to the key, with each serving's group but not its sample. In a balanced
@@ -317,7 +316,7 @@ pub fn Study.open_groups(edit self, judge: Str, stamp: Stamp) fails Refusal {
     (old self).refusal_of(judge, stamp, :opened_groups(judge)) == why
   }
 
-  @apply(Event { stamp, action: :opened_groups(judge) })
+  @record(stamp, :opened_groups(judge))
 }
 
 // Adds the samples' names to a judge's rows of the key.
@@ -331,7 +330,7 @@ pub fn Study.open_identities(edit self, judge: Str, stamp: Stamp) fails Refusal 
     (old self).refusal_of(judge, stamp, :opened_identities(judge)) == why
   }
 
-  @apply(Event { stamp, action: :opened_identities(judge) })
+  @record(stamp, :opened_identities(judge))
 }
 
 // Returns as much of the key as has been opened.
@@ -373,27 +372,34 @@ pub fn Study.key(self) -> Key {
   Key { rows }
 }
 
-// Every change to a study goes through here. Only a log that's replayed follows older rules.
-fn Study.apply(edit self, event: Event, rules: Edition = latest) fails Refusal {
-  require rules == latest or rules == @edition
+// A new call follows the latest rule on names, whatever the study's edition.
+fn Study.record(edit self, stamp: Stamp, action: Action) fails Refusal {
+  @apply(Event { stamp, action }, checked_under: latest)
+}
+
+// Every change to a study goes through here, whether it's a new call or is replayed from a save.
+fn Study.apply(edit self, event: Event, checked_under: Edition) fails Refusal {
+  require checked_under == latest or checked_under == @edition
   claim if succeeds { @log() == (old self).log() + [event] } else { identical(self, old self) }
 
   match event.action {
     :took_filling_list | :took_labeling_list | :overrode_split(_) =>
-      @check_preparer(event.stamp.by, rules)
+      @check_preparer(event.stamp.by, checked_under)
     :scored(judge, code, _) => @check_code(judge, code)
     :locked(judge) | :overrode_lock(judge, _) | :unlocked(judge, _) => _ = @seat_of(judge)
     :opened_groups(judge) | :opened_identities(judge) => _ = @seat_of(judge)
   }
 
-  @logbook.add(event, rules)
+  spec earlier = @logbook.events
+  @logbook.add(event, checked_under)
+  proof split_is_kept(earlier, @edition, event, checked_under)
 }
 
-fn Study.check_preparer(self, name: Str, rules: Edition) fails Refusal {
-  claim fails == is_among(name, @plan.judges, rules)
+fn Study.check_preparer(self, name: Str, checked_under: Edition) fails Refusal {
+  claim fails == is_among(name, @plan.judges, checked_under)
 
-  person = rules.person_key(name)
-  if @plan.judges.any(judge => rules.person_key(judge) == person) {
+  person = checked_under.person_key(name)
+  if @plan.judges.any(judge => checked_under.person_key(judge) == person) {
     fail :judge_cannot_prepare(name)
   }
 }

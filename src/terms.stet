@@ -28,8 +28,7 @@ spec fn Study.is_helper(self, stamp: Stamp) -> Bool {
 
 // A helper signs, who hasn't taken the other list or else has overridden the split.
 spec fn Study.may_take_list(self, stamp: Stamp, other: Action) -> Bool {
-  person = latest.person_key(stamp.by)
-  @is_helper(stamp) and (not did(@log(), latest, person, other) or overrode_split(@log(), person))
+  @is_helper(stamp) and may_take(@log(), latest, stamp.by, other)
 }
 
 // Why this step in a judge's stages would be refused.
@@ -44,8 +43,8 @@ spec fn Study.logged(self, earlier: Study, stamp: Stamp, action: Action) -> Bool
 }
 
 // One of the names is this person's.
-spec fn is_among(name: Str, names: [Text], rules: Edition) -> Bool {
-  any other in names { rules.person_key(other) == rules.person_key(name) }
+spec fn is_among(name: Str, names: [Text], edition: Edition) -> Bool {
+  any other in names { edition.person_key(other) == edition.person_key(name) }
 }
 
 // The judge's lock or override stands, and the log has an opening for all that the row shows.
