@@ -9,9 +9,9 @@ import ./src/consistency
 import ./src/cups
 import ./src/event
 import ./src/key
-import ./src/logbook
 import ./src/plan
 import ./src/positions
+import ./src/progress
 import ./src/refusal
 import ./src/sheet
 import ./src/study
@@ -32,7 +32,7 @@ pub type Score = event.Score
 pub type Stamp = event.Stamp
 pub type Event = event.Event
 pub type Action = event.Action
-pub type Stage = logbook.Stage
+pub type Stage = progress.Stage
 pub type Key = key.Key
 pub type KeyRow = key.KeyRow
 pub type Consistency = consistency.Consistency

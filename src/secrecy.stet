@@ -104,7 +104,8 @@ pub proof fn hidden_servings_change_no_key(a: Study, b: Study) {
   require every judge: Text {
     every code: Text {
       if a.has_code(judge, code) {
-        (not a.logbook.are_groups_open(judge) or a.group_under(code) == b.group_under(code))
+        (not a.logbook.progress.are_groups_open(judge)
+            or a.group_under(code) == b.group_under(code))
           and (not a.is_at(judge, :identities_open) or a.sample_under(code) == b.sample_under(code))
       }
     }
@@ -120,7 +121,10 @@ pub proof fn hidden_servings_change_no_key(a: Study, b: Study) {
 
 proof fn same_lookups(a: Study, b: Study) {
   require look_the_same(a, b)
-  claim every judge: Text { a.logbook.stage(judge) == b.logbook.stage(judge) }
+  claim every judge: Text {
+    a.logbook.progress.stage(judge) == b.logbook.progress.stage(judge)
+  }
+
   claim every code: Text { a.layout.owner_of(code) == b.layout.owner_of(code) } by {
     same_owner(a, b, code)
   }
@@ -128,12 +132,12 @@ proof fn same_lookups(a: Study, b: Study) {
 
 proof fn same_wait(a: Study, b: Study) {
   require look_the_same(a, b)
-  claim a.logbook.still_scoring() == b.logbook.still_scoring()
+  claim a.logbook.progress.still_scoring() == b.logbook.progress.still_scoring()
 
   filter_same(
-    a.logbook.awaited,
-    judge => a.logbook.stage(judge) == :scoring,
-    judge => b.logbook.stage(judge) == :scoring,
+    a.logbook.progress.awaited(),
+    judge => a.logbook.progress.stage(judge) == :scoring,
+    judge => b.logbook.progress.stage(judge) == :scoring,
   )
 }
 

@@ -9,10 +9,12 @@ import ./cups { FillingList, FillingRow, LabelingList, LabelingRow }
 import ./edition { Edition, latest }
 import ./event { Action, Event, Score, Stamp }
 import ./groups { GroupNames, has_word }
+import ./history { has_opening, is_closed, last_score }
 import ./key { Key, KeyRow }
 import ./layout { Layout, sample_under_code }
-import ./logbook { Logbook, Stage, is_closed, last_score }
+import ./logbook { Logbook }
 import ./plan { Plan, PlanError, are_good_names, can_be_run, min_random_bytes, shape_of }
+import ./progress { Stage }
 import ./reading { is_blank, one_i_key, spelling_key }
 import ./refusal { Refusal }
 import ./sheet { Sheet }
@@ -32,7 +34,7 @@ pub type Study {
   claim @layout.sheet_size == @plan.samples.size + @plan.repeats
   claim @group_names.names.size == @plan.samples.size
   claim are_good_names(@plan.samples, @edition) and are_good_names(@plan.judges, @edition)
-  claim @logbook.awaited == if @plan.balanced { @plan.judges } else { [] }
+  claim @logbook.progress.awaited() == if @plan.balanced { @plan.judges } else { [] }
   claim if @plan.balanced {
     is_within(1, @layout.orders, @layout.sample_count, @layout.sheet_size)
   }
@@ -85,10 +87,7 @@ fn draw(take plan: Plan, random: [u8], edition: Edition) -> Study fails PlanErro
   layout = Layout.draw(shape_of(plan, edition), random)
   group_names = GroupNames(plan.samples.size, plan.samples)
   seats = seats_of(plan.judges)
-
-  // In a balanced study, some judges' rows give away the orders of the rest.
   logbook = if plan.balanced { Logbook(awaited: plan.judges) } else { Logbook(awaited: []) }
-
   Study { plan, edition, seats, random: copy random, layout, group_names, logbook }
 }
 
@@ -117,7 +116,7 @@ pub fn Study.stage(self, judge: Str) -> Stage fails Refusal {
   claim if succeeds { @is_at(judge, result) }
 
   _ = @seat_of(judge)
-  @logbook.stage(judge)
+  @logbook.progress.stage(judge)
 }
 
 // Returns the codes on a judge's sheet that have no score.
@@ -127,7 +126,7 @@ pub fn Study.unscored(self, judge: Str) -> List<Text> fails Refusal {
     result == @sheet(judge).codes.filter(code => last_score(@log(), judge, code) is none)
   }
 
-  @layout.codes_of(@seat_of(judge)).filter(code => @logbook.score(judge, code) is none)
+  @layout.codes_of(@seat_of(judge)).filter(code => @logbook.progress.score(judge, code) is none)
 }
 
 // Says which sample goes in each numbered cup, and records who was told.
@@ -290,9 +289,10 @@ pub fn Study.unlock(edit self, judge: Str, reason: Str, stamp: Stamp) fails Refu
 
   // Nobody's scores change, and nobody else's stage.
   claim every name: Text {
-    (name == judge or @logbook.stage(name) == (old @logbook).stage(name)) and every code: Text {
-      last_score(@log(), name, code) == last_score((old self).log(), name, code)
-    }
+    (name == judge or @logbook.progress.stage(name) == (old @logbook).progress.stage(name))
+      and every code: Text {
+        last_score(@log(), name, code) == last_score((old self).log(), name, code)
+      }
   }
 
   @record(stamp, :unlocked(judge, reason))
@@ -305,7 +305,7 @@ pub fn Study.open_groups(edit self, judge: Str, stamp: Stamp) fails Refusal {
     == (is_signed(stamp) and (old self).is_at(judge, :closed) and not (old self).is_waiting())
   claim if is_signed(stamp) and (old self).is_at(judge, :closed) and (old self).is_waiting() {
     fails :others_still_scoring(named)
-      and named == @plan.judges.filter(other => @logbook.stage(other) == :scoring)
+      and named == @plan.judges.filter(other => @logbook.progress.stage(other) == :scoring)
   }
 
   claim if succeeds {
@@ -341,7 +341,7 @@ pub fn Study.key(self) -> Key {
   claim if @is_waiting() { result.rows.is_empty() }
 
   prove if @is_waiting() {
-    every judge: Text { not @logbook.are_groups_open(judge) }
+    every judge: Text { not @logbook.progress.are_groups_open(judge) }
   }
 
   var rows = List<KeyRow>()
@@ -350,8 +350,8 @@ pub fn Study.key(self) -> Key {
     invariant rows.map(row => (row.judge, row.code)) == @opened_servings(seat)
     invariant if @is_waiting() { rows.is_empty() }
 
-    if not @logbook.are_groups_open(judge) { continue }
-    is_named = @logbook.stage(judge) == :identities_open
+    if not @logbook.progress.are_groups_open(judge) { continue }
+    is_named = @logbook.progress.stage(judge) == :identities_open
     for position, code in @layout.codes_of(seat) {
       invariant every row in rows { @is_true(row) }
       invariant rows.map(row => (row.judge, row.code))
@@ -362,7 +362,7 @@ pub fn Study.key(self) -> Key {
       rows.push(KeyRow {
         judge,
         code,
-        score: @logbook.score(judge, code),
+        score: @logbook.progress.score(judge, code),
         group: @group_names.names[@layout.groups[sample]],
         sample: if is_named { @plan.samples[sample] } else { none },
       })

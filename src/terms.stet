@@ -8,7 +8,7 @@ spec fn is_given(reason: Str) -> Bool { not is_blank(reason) }
 
 // This is one of the judges, and they've got just this far.
 spec fn Study.is_at(self, judge: Str, stage: Stage) -> Bool {
-  @plan.judges.has(judge) and @logbook.stage(judge) == stage
+  @plan.judges.has(judge) and @logbook.progress.stage(judge) == stage
 }
 
 // The study is balanced, and one of its judges can still score.
@@ -17,9 +17,7 @@ spec fn Study.is_waiting(self) -> Bool {
 }
 
 // The study is balanced, and somebody's groups have been opened.
-spec fn Study.has_opened_balance(self) -> Bool {
-  @plan.balanced and @log().any(event => event.action is :opened_groups(_))
-}
+spec fn Study.has_opened_balance(self) -> Bool { @plan.balanced and has_opening(@log()) }
 
 // The stamp is signed, and not by a judge.
 spec fn Study.is_helper(self, stamp: Stamp) -> Bool {
@@ -91,7 +89,7 @@ spec fn Study.opened_servings(self, judge_count: Int) -> [(Text, Text)] {
   seat = judge_count - 1
   judge = @plan.judges[seat]
   @opened_servings(seat)
-    + if @logbook.are_groups_open(judge) {
+    + if @logbook.progress.are_groups_open(judge) {
       @layout.codes_of(seat).map(code => (judge, code))
     } else {
       []

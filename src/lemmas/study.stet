@@ -6,7 +6,7 @@ pub proof fn opened_servings_of(study: Study, judge: Str, judge_count: Int) {
   require 0 <= judge_count <= study.plan.judges.size
   claim if study.plan.judges.find(judge) is some(seat) {
     study.opened_servings(judge_count).filter(pair => pair.0 == judge).map(pair => pair.1)
-      == if seat < judge_count and study.logbook.are_groups_open(judge) {
+      == if seat < judge_count and study.logbook.progress.are_groups_open(judge) {
         study.layout.codes_of(seat)
       } else {
         []
