@@ -3,7 +3,7 @@
 
 import blindlabels { Plan, Study }
 
-import ./helpers { force_open, signed }
+import ./helpers { open_all, signed }
 
 // A column has one fact about each of the studies, as a number below 12.
 type Columns = Map<Text, List<Int>>
@@ -54,7 +54,7 @@ test "no code, cup or other judge's row hints at a serving's sample or group, or
   for seed in 0..2000 {
     var study = Study(plan, seed.zero_pad(16))
     cups = Map.of(study.take_labeling_list(signed("Fay")).rows, row => (row.code, row.cup))
-    for judge in plan.judges { force_open(edit study, judge) }
+    open_all(edit study)
     rows = study.key().rows
     anns = rows[..6]
     for at, row in anns {

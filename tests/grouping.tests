@@ -4,7 +4,7 @@ import unicode
 
 import blindlabels { KeyRow, Plan, Study }
 
-import ./helpers { Design, force_open, score_and_lock, signed, small_plan, small_study }
+import ./helpers { Design, force_open, open_all, score_and_lock, signed, small_plan, small_study }
 
 fn with_anns_groups_open(samples: List<Text>) -> Study {
   var study = small_study(Plan { ..small_plan(), samples })
@@ -104,31 +104,29 @@ fn Mention.spelled(self) -> Text {
 
 fn Mention.is_a_word(self) -> Bool { @spelling is :upper | :lower | :with_unseen }
 
-fn whole_key(take study: Study) -> List<KeyRow> {
-  for judge in copy study.plan.judges { force_open(edit study, judge) }
-  study.key().rows
-}
-
 // The expected names don't depend on which sample has which word, so they can't give that away.
 test "the groups take the first names that no sample has as a word, in the order drawn" (
   design: Design,
   mentions: List<Mention>,
 ) {
-  plain = design.study()
+  var plain = design.study()
   var samples = plain.plan.samples, left = series()
   for mention in mentions {
     samples[mention.sample % design.sample_count].add("{mention.before.spelled}{mention.spelled()}")
     if mention.is_a_word() { left.retain(name => name != series()[mention.place]) }
   }
 
-  study = Study(Plan { ..plain.plan, samples }, design.seed.zero_pad(16))
+  open_all(edit plain)
   new_group = Map.of_pairs(List.filled_by(left.size, at => (series()[at], left[at])))
   new_sample =
     Map.of_pairs(List.filled_by(samples.size, at => (plain.plan.samples[at], samples[at])))
-  expected = whole_key(plain).map(row => {
+  expected = plain.key().rows.map(row => {
     KeyRow { ..row, group: new_group[row.group], sample: row.sample.map(name => new_sample[name]) }
   })
 
-  expect whole_key(study) == expected
-  expect whole_key(Study.load(study.save())) == expected
+  var study = Study(Plan { ..plain.plan, samples }, design.seed.zero_pad(16))
+  var loaded = Study.load(study.save())
+  open_all(edit study)
+  open_all(edit loaded)
+  expect study.key().rows == expected and loaded.key().rows == expected
 }

@@ -4,8 +4,9 @@
 
 import unicode
 
-import blindlabels { Plan, Study }
+import blindlabels { Plan, Stamp, Study }
 
+import ../src/study { Call, reply_to }
 import ./helpers { chars_with, random, refusal_text, signed, small_study, tea_plan, tea_study }
 
 test "a judge gets no list by signing in capitals, or without accents" {
@@ -226,19 +227,16 @@ test "however people sign, no judge gets a list, and nobody both without an over
     other = if request == :fill { Request.label } else { :fill }
     is_due = person != :ayse
       and (request == :excuse or granted.has((person, :excuse)) or not granted.has((person, other)))
-    expect is_granted(edit study, request, spellings(person)[spelling]) == is_due
+    reply = reply_to(edit study, request.call(signed(spellings(person)[spelling])))
+    expect (reply is not :refused(_)) == is_due
     if is_due { granted.add((person, request)) }
   }
 }
 
-fn is_granted(edit study: Study, request: Request, name: Str) -> Bool {
-  match request {
-    :fill => _ = study.take_filling_list(signed(name))
-    :label => _ = study.take_labeling_list(signed(name))
-    else => study.override_split("working alone", signed(name))
-  } catch _ {
-    return false
+fn Request.call(self, stamp: Stamp) -> Call {
+  match self {
+    :fill => :take_filling_list(stamp)
+    :label => :take_labeling_list(stamp)
+    else => :override_split("working alone", stamp)
   }
-
-  true
 }

@@ -1,6 +1,9 @@
-import blindlabels { Consistency, Plan, Score, Stage, Study }
+import blindlabels { Consistency, Plan, Score, Sheet, Stage, Study }
 
-import ./helpers { Design, force_open, random, score_and_lock, signed, tea_plan, tea_study }
+import ../src/study { Call, reply_to }
+import ./helpers {
+  Design, force_open, open_all, random, score_and_lock, signed, tea_plan, tea_study,
+}
 
 test "a judge's key opens to groups and then to identities, once they've locked" {
   var study = tea_study()
@@ -25,7 +28,7 @@ test "a judge's key opens to groups and then to identities, once they've locked"
 
 test "each sample has a group of its own, which is the same for every judge" (seed: u32) {
   var study = Study(tea_plan(), seed.zero_pad(16))
-  for judge in ["Ann", "Bo"] { force_open(edit study, judge) }
+  open_all(edit study)
   rows = study.key().rows
   expect Set.of(rows.map(row => row.group)).keys().sorted() == ["A", "B", "C"]
   expect Set.of(rows.map(row => (row.group, row.sample))).size == 3
@@ -84,23 +87,23 @@ test "consistency is measured for the judges whose groups are open" {
 }
 
 type Position = Int where 0 <= it < 5
-type Call = score(Position, Score) | lock | override_lock | unlock | open_groups | open_identities
+type Move = score(Position, Score) | lock | override_lock | unlock | open_groups | open_identities
 
-fn make(edit study: Study, judge: Str, call: Call) {
+fn Move.call(self, sheet: Sheet) -> Call {
   dee = signed("Dee")
-  match call {
-    :score(position, score) => study.score(judge, study.sheet(judge).codes[position], score, dee)
-    :lock => study.lock(judge, dee, allow_unscored: true)
-    :override_lock => study.override_lock(judge, "why", dee)
-    :unlock => study.unlock(judge, "why", dee)
-    :open_groups => study.open_groups(judge, dee)
-    :open_identities => study.open_identities(judge, dee)
+  match self {
+    :score(position, score) => :score(sheet.judge, sheet.codes[position], score, dee)
+    :lock => :lock(sheet.judge, dee, allow_unscored: true)
+    :override_lock => :override_lock(sheet.judge, "why", dee)
+    :unlock => :unlock(sheet.judge, "why", dee)
+    :open_groups => :open_groups(sheet.judge, dee)
+    :open_identities => :open_identities(sheet.judge, dee)
   }
 }
 
 // The model has a judge take three steps: a lock or an override, the groups, and the identities.
 // An unlock takes back the first, if it's the only one.
-table steps_before(call: Call) -> Int {
+table steps_before(move: Move) -> Int {
   :unlock          => 1
   :open_groups     => 1
   :open_identities => 2
@@ -108,31 +111,32 @@ table steps_before(call: Call) -> Int {
 }
 
 // With balance, one judge can't be scoring while the other's groups are open.
-table breaks_balance(call: Call, others_steps: Int) -> Bool {
+table breaks_balance(move: Move, others_steps: Int) -> Bool {
   :open_groups | 0     => true
   :unlock      | 2..=3 => true
   _            | _     => false
 }
 
-test "any calls in any order show just what a simple model does" (calls: List<(Bool, Call)>) {
+test "any calls in any order show just what a simple model does" (moves: List<(Bool, Move)>) {
   balanced = each(false, true)
   var study = Study(Plan { ..tea_plan(), balanced }, random)
   var steps = Map<Text, Int>(), scores = Map<Text, Score>(), accepted = 0
-  for (is_ann, call) in calls {
+  for (is_ann, move) in moves {
     (judge, other) = if is_ann { ("Ann", "Bo") } else { ("Bo", "Ann") }
-    if (steps.get(judge) else 0) == steps_before(call)
-        and not (balanced and breaks_balance(call, steps.get(other) else 0)) {
-      make(edit study, judge, call)
+    reply = reply_to(edit study, move.call(study.sheet(judge)))
+    if (steps.get(judge) else 0) == steps_before(move)
+        and not (balanced and breaks_balance(move, steps.get(other) else 0)) {
+      expect reply == :done
       accepted += 1
-      if call is :score(position, score) {
+      if move is :score(position, score) {
         scores[study.sheet(judge).codes[position]] = score
-      } else if call == :unlock {
+      } else if move == :unlock {
         steps[judge] = 0
       } else {
         steps.increment(judge)
       }
     } else {
-      expect make(edit study, judge, call) fails _
+      expect reply is :refused(_)
     }
 
     var expected = List<(Text, Score?, Bool)>()

@@ -1,6 +1,6 @@
 import blindlabels { Study }
 
-import ./helpers { Design, force_open, signed, tea_plan, tea_study }
+import ./helpers { Design, force_open, open_all, signed, tea_plan, tea_study }
 
 test "following both lists puts each sample under the code that the key gives" (seed: u32) {
   var study = Study(tea_plan(), seed.zero_pad(16))
@@ -10,7 +10,7 @@ test "following both lists puts each sample under the code that the key gives" (
 
   contents = Map.of(filling, row => (row.cup, row.sample))
   served = labeling.map(row => (row.judge, row.code, some(contents[row.cup])))
-  for judge in ["Ann", "Bo"] { force_open(edit study, judge) }
+  open_all(edit study)
   expect Set.of(served) == Set.of(study.key().rows.map(row => (row.judge, row.code, row.sample)))
 }
 
