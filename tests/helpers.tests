@@ -50,23 +50,20 @@ pub fn score_and_lock(edit study: Study, judge: Str) {
   study.lock(judge, signed(judge))
 }
 
-// In a balanced study, this has to end every judge's scoring.
+// Opens all of a judge's rows. In a balanced study, this has to end every judge's scoring.
 pub fn force_open(edit study: Study, judge: Str) {
-  if study.plan.balanced {
-    close_all(edit study)
-  } else {
-    study.override_lock(judge, "a test", signed("Dee"))
-  }
-
+  if study.plan.balanced { close_all(edit study) } else { close(edit study, judge) }
   study.open_groups(judge, signed("Dee"))
   study.open_identities(judge, signed("Dee"))
 }
 
-// Overrides the lock of each judge who is still scoring.
 pub fn close_all(edit study: Study) {
-  for judge in copy study.plan.judges {
-    if study.stage(judge) == :scoring { study.override_lock(judge, "a test", signed("Dee")) }
-  }
+  for judge in copy study.plan.judges { close(edit study, judge) }
+}
+
+// Overrides the judge's lock, if they're still scoring.
+fn close(edit study: Study, judge: Str) {
+  if study.stage(judge) == :scoring { study.override_lock(judge, "a test", signed("Dee")) }
 }
 
 pub fn open_all(edit study: Study) {

@@ -6,9 +6,7 @@ import random
 import blindlabels { Plan, Score, Stamp, Study }
 
 import ./helpers { Design, open_all, signed, small_plan, small_study }
-
-const older_saves: [(Str, Str)] = embed "older/"
-const first_release: Str = embed "first_release.json"
+import ./older { older_save, older_save_names }
 
 fn scored_small_study() -> Study {
   var study = small_study()
@@ -119,11 +117,8 @@ test "any save loads however its values are written" (
   expect_same_study(study.save(), design.seed)
 }
 
-test "so does an older one" (seed: u32) {
-  expect_same_study(first_release, seed)
-  for (name, saved) in older_saves {
-    if name.ends_with(".json") { expect_same_study(saved, seed) }
-  }
+test "an older save loads however its values are written" (seed: u32) {
+  for name in older_save_names() { expect_same_study(older_save(name), seed) }
 }
 
 fn with_part(parts: [Text], at: Size, part: Text) -> Text {

@@ -1,57 +1,12 @@
-import blindlabels { Action, Alphabet, Event, KeyRow, Plan, Score, Stamp, Study }
+import blindlabels { Action, Alphabet, Event, Plan, Score, Stamp, Study }
 
 import ../src/archive { Archive }
 import ../src/study { reply_to }
 import ./helpers {
-  Design, force_open, open_all, random, refusal_text, signed, small_study, tea_plan, tea_study,
+  Design, force_open, random, refusal_text, signed, small_study, tea_plan, tea_study,
 }
+import ./older { older_save }
 import ./steps { Step }
-
-const first_release: [u8] = embed "first_release.json"
-const lax_alphabet: [u8] = embed "lax_alphabet.json"
-
-// One study of samples A, B and C, saved by a release that always named its groups from A.
-const abc_locked: [u8] = embed "abc_locked.json"
-const abc_opened: [u8] = embed "abc_opened.json"
-
-// Balanced studies of five judges, with no repeats and with two. Ed is still scoring in both.
-const balanced_plain: [u8] = embed "balanced_plain.json"
-const balanced_repeats: [u8] = embed "balanced_repeats.json"
-
-test "a study that the first release saved still loads" {
-  study = Study.load(first_release)
-  expect study.key().rows[0]
-    == KeyRow { judge: "Ann", code: "941", score: 7.5, group: "B", sample: "Assam" }
-  expect study.log().size == 8 and study.stage("Bo") == :closed
-}
-
-test "a saved study loads even if a new one couldn't have its alphabet" {
-  study = Study.load(lax_alphabet)
-  expect Alphabet(Text.from_chars(study.plan.alphabet.chars), allow_look_alikes: true) fails _
-  expect study.sheet("Ann").codes.size == 3 and study.save() == lax_alphabet.trim().utf8()
-}
-
-test "a saved study keeps its groups' names, even if a new one couldn't have them" {
-  var study = Study.load(each(abc_locked, abc_opened))
-  for _ in 0..each(0..3) { study = Study.load(study.save()) }
-  if study.stage("Ann") == :closed { study.open_groups("Ann", signed("Dee")) }
-  expect study.key().rows.map(row => (row.code, row.group))
-    == [("992", "A"), ("925", "C"), ("247", "B"), ("343", "C")]
-  expect study.save() == abc_opened.trim().utf8()
-}
-
-test "a saved balanced study is drawn the same again, and still waits" {
-  (saved, initials) = each(
-    (balanced_plain, "CAK CKA KCA KAC ACK"),
-    (balanced_repeats, "ACKAC ACAKC CKCAK KAKCA KACKA"),
-  )
-
-  var study = Study.load(saved)
-  expect study.open_groups("Ann", signed("Dee")) fails :others_still_scoring(["Ed"])
-  open_all(edit study)
-  expect study.key().rows.filter_map(row => row.sample?.first_bytes(1)).join("")
-    == initials.replace(" ", "")
-}
 
 test "the small study's save has a known checksum" {
   checksum = "c8072466d2a3e6a55fac9af77b4e36c81e51871ec3928a8a16e0bd9f7af2734c"
@@ -112,7 +67,8 @@ test "a loaded study remembers who has which list" {
 }
 
 test "a change to any byte is noticed, and so is a cut" {
-  saved = first_release.trim()
+  save = older_save("first_release")
+  saved = save.trim().bytes
   for at in 0..saved.size {
     var changed = copy saved
     changed[at] ^= 1
@@ -122,7 +78,7 @@ test "a change to any byte is noticed, and so is a cut" {
 }
 
 test "a log that opens the key with no lock is refused, even with a good checksum" {
-  var archive = Archive.decode(first_release)
+  var archive = Archive.decode(older_save("first_release"))
   archive.log.retain(event => event.action is not :locked(_))
   expect Study.load(archive.encode()) fails :impossible(
     "Ann's key stays shut until a lock or an override"
@@ -130,7 +86,7 @@ test "a log that opens the key with no lock is refused, even with a good checksu
 }
 
 test "a log that gives a judge a list, or skips the groups, is refused too" {
-  var archive = Archive.decode(first_release)
+  var archive = Archive.decode(older_save("first_release"))
   archive.log.retain(event => event.action is not :opened_groups(_))
   expect Study.load(archive.encode()) fails :impossible(
     "Ann's groups have to be opened before their identities"
@@ -153,13 +109,13 @@ test "so is a log that unlocks a judge after their opening, or opens one who was
     (8, "Ann's groups have been opened, so their scores are final"),
   )
 
-  var archive = Archive.decode(first_release)
+  var archive = Archive.decode(older_save("first_release"))
   archive.log.insert(at, unlock)
   expect Study.load(archive.encode()) fails :impossible(said) and said == why
 }
 
 test "a study that would get another key is refused" {
-  var archive = Archive.decode(first_release)
+  var archive = Archive.decode(older_save("first_release"))
   archive.random[0] ^= 1
   expect Study.load(archive.encode()) fails :drawn_differently
 }
@@ -180,11 +136,11 @@ test "so is one that has gained or lost its balance, even if its orders would be
 }
 
 test "a good checksum doesn't excuse a plan that can't be run, or a score for a strange code" {
-  var archive = Archive.decode(first_release)
+  var archive = Archive.decode(older_save("first_release"))
   archive.judges = ["Ann", "ANN"]
   expect Study.load(archive.encode()) fails :impossible("ANN is listed twice")
 
-  archive = Archive.decode(first_release)
+  archive = Archive.decode(older_save("first_release"))
   archive.log = [Event { stamp: signed("Bo"), action: :scored("Bo", "941", 1) }]
   expect Study.load(archive.encode()) fails :impossible("941 is on another judge's sheet")
 }
