@@ -43,7 +43,7 @@ type SampleCount = Int where 1 <= it <= 40
 type Repeats = Int where 0 <= it <= 90
 type JudgeCount = Int where 1 <= it <= 90
 
-test "so is a larger one" (
+test "a panel of any size is balanced, and keeps the rules for one judge" (
   sample_count: SampleCount,
   repeats: Repeats,
   judge_count: JudgeCount,
@@ -76,7 +76,11 @@ test "with no repeats, every small panel has its neighbors balanced" {
   }
 }
 
-test "so has a larger one" (sample_count: SampleCount, judge_count: JudgeCount, random: [u8]) {
+test "with no repeats, a panel of any size has its neighbors balanced" (
+  sample_count: SampleCount,
+  judge_count: JudgeCount,
+  random: [u8],
+) {
   expect_balance(sample_count, 0, judge_count, random)
   expect_balanced_neighbors(sample_count, judge_count, random)
 }

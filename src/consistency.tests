@@ -8,7 +8,7 @@ test "the most extreme scores don't overflow" {
   expect measure("Ann", List.filled(100, extremes)).mean_gap == 2_000_000_000_000
 }
 
-test "it agrees with listing the pairs" (groups: List<List<Score>>) {
+test "consistency agrees with listing the pairs" (groups: List<List<Score>>) {
   var gaps = List<Int>(), total: i128 = 0
   for group in groups {
     for at, score in group {

@@ -68,7 +68,7 @@ test "6 judges get the six orders of 3 samples" (seed: u32) {
   expect Set.of(orders_of(balanced(samples: 3, judges: 6, repeats: 0, seed))).size == 6
 }
 
-test "where it can't come out even, it's within one" (seed: u32) {
+test "where balance can't come out even, the counts are within one" (seed: u32) {
   study = balanced(samples: 5, judges: 7, repeats: 2, seed)
   expect cups_of(study) == [9, 10, 10, 10, 10]
 
@@ -107,7 +107,7 @@ test "6 judges get the six orders of a triangle test, and the odd cup twice at e
   }
 }
 
-test "8 judges get two of them twice, and each sample four times at each position" {
+test "8 judges get two triangle orders twice, and each sample four times at each position" {
   orders = triangle_orders(8)
   counts = Set.of(orders).keys().map(order => orders.count(other => other == order))
   expect counts.sorted() == [1, 1, 1, 1, 2, 2]

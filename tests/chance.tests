@@ -42,7 +42,7 @@ fn links(shown: Columns, hidden: Columns) -> List<Text> {
   found
 }
 
-test "a link is found if it shows in one study of five" {
+test "the search for links finds one that shows in one study of five" {
   digits = List.filled_by(2000, n => n % 10)
   expect are_linked(digits, List.filled_by(2000, n => if n < 400 { n % 2 } else { n / 10 % 2 }))
   expect not are_linked(digits, List.filled_by(2000, n => n / 10 % 2))

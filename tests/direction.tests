@@ -153,7 +153,9 @@ fn cells_of(key: Key) -> List<List<Text>> {
   [["Judge", "Code", "Score", "Group", "Sample"]] + rows
 }
 
-test "any key prints as a plain table, but for marks beside such codes" (rows: List<KeyRow>) {
+test "any key prints as a plain table, but for marks beside right-to-left codes" (
+  rows: List<KeyRow>,
+) {
   hebrew = KeyRow { judge: "ללג", code: "ללג", score: none, group: "", sample: none }
   latin = KeyRow { ..hebrew, code: "992" }
   key = Key { rows: [hebrew, latin] + rows }

@@ -167,7 +167,7 @@ test "no space or sign makes another person, though it makes another name" {
   }
 }
 
-test "nor does any accent on a Latin or Greek letter" {
+test "no accent on a Latin or Greek letter makes another person" {
   for c in chars_with("Latin") + chars_with("Greek") {
     parts = unicode.nfd("{c}").char_list()
 
@@ -179,7 +179,7 @@ test "nor does any accent on a Latin or Greek letter" {
   for c in '\u{300}'..='\u{344}' { expect_likeness("Nq{c}ω{c}", "Nqω", :one_person) }
 }
 
-test "any other letter, digit or mark does" {
+test "a letter, a digit or another script's mark makes another person" {
   for c in seen_chars_with("L").filter(c => c < '\u{3100}' and not apostrophes.chars.has(c)) {
     expect_likeness("Tech {c}", "Tech", :two_people)
   }

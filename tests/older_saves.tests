@@ -79,7 +79,7 @@ test "judges of an older save whose names are now one still score apart" {
   expect study.stage("IŞIK") == :closed and study.stage("Işık") == :scoring
 }
 
-test "only an older save is let off, and only what its own release allowed" {
+test "only an older save may break today's rule on names, and only as its own release allowed" {
   name = each("both_lists", "judge_with_list", "judges_alike", "samples_alike")
   var archive = Archive.decode(older_save(name))
   archive.edition = :second

@@ -4,7 +4,7 @@ import ../src/study { reply_to }
 import ./helpers { Design, close_all, force_open, random, score_and_lock, signed, small_study }
 import ./steps { Step }
 
-test "the table counts the rows that are open, and names the groups that any row names" {
+test "the table of positions counts the open rows, and names the groups that any row names" {
   var study = small_study()
   expect study.key().positions().rows.is_empty()
 
@@ -26,7 +26,7 @@ test "the table counts the rows that are open, and names the groups that any row
   ]
 }
 
-test "Z comes before AA, and a name that was passed over has no row" {
+test "the table of positions has Z before AA, and no row for a name that was passed over" {
   samples = List.filled_by(27, n => "Lot B{n}")
   var study = Study(Plan { samples, judges: ["Ann"], repeats: 0 }, random)
   force_open(edit study, "Ann")
@@ -34,7 +34,10 @@ test "Z comes before AA, and a name that was passed over has no row" {
     == "A C D E F G H I J K L M N O P Q R S T U V W X Y Z AA AB"
 }
 
-test "the table agrees with the sheets, however much is open" (design: Design, steps: List<Step>) {
+test "the table of positions agrees with the sheets, however much is open" (
+  design: Design,
+  steps: List<Step>,
+) {
   var study = design.study()
   for step in steps {
     for call in step.calls(study) { _ = reply_to(edit study, call) }

@@ -20,7 +20,7 @@ test "a save loads with a byte-order mark and a line break, but not twice over o
     == "this isn't a saved study, or it has been changed"
 }
 
-test "any name, time and score is kept" (name: Text, at: Moment, score: Score, extra: [u8]) {
+test "a save keeps any name, time and score" (name: Text, at: Moment, score: Score, extra: [u8]) {
   plan = Plan {
     samples: ["x{name}", "y"],
     judges: ["z{name}"],
@@ -66,7 +66,7 @@ test "a loaded study remembers who has which list" {
   expect study.take_labeling_list(signed("Eve")) fails :has_other_list("Eve")
 }
 
-test "a change to any byte is noticed, and so is a cut" {
+test "a save with any byte changed, or that's cut short, is refused" {
   save = older_save("first_release")
   saved = save.trim().bytes
   for at in 0..saved.size {
@@ -85,7 +85,7 @@ test "a log that opens the key with no lock is refused, even with a good checksu
   )
 }
 
-test "a log that gives a judge a list, or skips the groups, is refused too" {
+test "a saved log that gives a judge a list, or skips the groups, is refused" {
   var archive = Archive.decode(older_save("first_release"))
   archive.log.retain(event => event.action is not :opened_groups(_))
   expect Study.load(archive.encode()) fails :impossible(
@@ -100,7 +100,7 @@ test "a log that gives a judge a list, or skips the groups, is refused too" {
   )
 }
 
-test "so is a log that unlocks a judge after their opening, or opens one who was unlocked" {
+test "a saved log is refused if it unlocks a judge after their opening, or opens an unlocked one" {
   unlock = Event { stamp: signed("Dee"), action: :unlocked("Ann", "a slip") }
   (at, why) = each(
     (4, "Ann is still scoring, so there's no lock to take back"),
@@ -114,20 +114,20 @@ test "so is a log that unlocks a judge after their opening, or opens one who was
   expect Study.load(archive.encode()) fails :impossible(said) and said == why
 }
 
-test "a study that would get another key is refused" {
+test "a save that would get another key is refused" {
   var archive = Archive.decode(older_save("first_release"))
   archive.random[0] ^= 1
   expect Study.load(archive.encode()) fails :drawn_differently
 }
 
-test "so is one whose groups would get other names" {
+test "a save whose groups would get other names is refused" {
   var archive = Archive.decode(Study(Plan { ..tea_plan(), samples: ["A", "B"] }, random).save())
   expect archive.passed_over == ["A", "B"]
   archive.passed_over.truncate(each(0..2))
   expect Study.load(archive.encode()) fails :drawn_differently
 }
 
-test "so is one that has gained or lost its balance, even if its orders would be the same" {
+test "a save that has gained or lost its balance is refused, even if its orders would be the same" {
   plan = Plan { ..tea_plan(), samples: ["Assam"], balanced: each(false, true) }
   var archive = Archive.decode(Study(plan, random).save())
   expect Study.load(archive.encode()).plan.balanced == plan.balanced

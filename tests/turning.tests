@@ -29,7 +29,7 @@ test "three digits hold 90 codes" {
   expect Study(Plan { ..lots(91), code_length: 3 }, random) fails :codes_too_short(4)
 }
 
-test "four hold 905" {
+test "four digits hold 905 codes" {
   codes = codes_of(Study(lots(905), random))
   expect codes.all(code => code.size == 4)
   for (a, b) in [("0116", "9110"), ("0191", "1610"), ("1098", "8601"), ("1899", "6681")] {
@@ -64,12 +64,12 @@ test "no default code is another upside down, on any sheet" (
   expect turning_codes(Study(plan, seed.zero_pad(16))) == []
 }
 
-test "nor is one when five digits are full" {
+test "no default code is another upside down when five digits are full" {
   study = Study(Plan { ..lots(1), repeats: 9081 }, random)
   expect turning_codes(study) == [] and codes_of(study)[0].size == 5
 }
 
-test "a study has the codes that it had before the rule, but for those that turned" (
+test "a study has the first edition's codes, but for those that were another upside down" (
   servings: Servings,
   seed: u32,
 ) {
@@ -82,7 +82,7 @@ test "a study has the codes that it had before the rule, but for those that turn
   }
 }
 
-test "another alphabet keeps all of its codes" {
+test "the ten digits in another order lose no code for being another upside down" {
   study = Study(Plan { ..lots(91), alphabet: Alphabet("0123456798") }, random)
   expect codes_of(study).all(code => code.size == 3)
 }

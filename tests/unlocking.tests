@@ -62,7 +62,7 @@ test "an unlock needs a judge, a signature, a reason and a lock" {
   expect "{Refusal.not_locked("Ann")}" == "Ann is still scoring, so there's no lock to take back"
 }
 
-test "they're asked for in that order, at any stage" {
+test "at any stage, an unlock asks for a judge, then a signature, and then a reason" {
   var study = each(small_study(), balanced_trio())
   if each(false, true) {
     close_all(edit study)
@@ -125,7 +125,7 @@ test "a judge whose groups are open can't be unlocked" {
   expect "{Refusal.key_opened("Ann")}" == "Ann's groups have been opened, so their scores are final"
 }
 
-test "nor can anyone in a balanced study, once somebody's groups are open" {
+test "nobody in a balanced study can be unlocked once somebody's groups are open" {
   var study = balanced_trio()
   close_all(edit study)
   study.open_groups("Ann", signed("Dee"))

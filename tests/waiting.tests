@@ -29,7 +29,7 @@ test "groups wait for every judge, through a save too, and then open one at a ti
   expect study.open_identities("Bo", dee) fails :groups_come_first("Bo")
 }
 
-test "the refusal names the judges in the plan's order, whoever finished first" {
+test "an opening that has to wait names the judges in the plan's order, whoever finished first" {
   var study = panel(["Di", "Bo", "Ed", "Ann", "Cy"])
   for judge in ["Di", "Ed"] { score_and_lock(edit study, judge) }
   refusal = Refusal.others_still_scoring(["Bo", "Ann", "Cy"])
@@ -60,7 +60,7 @@ test "a saved log that opens groups too early is refused, even if the lock comes
   )
 }
 
-test "so is one that unlocks a judge after another's opening" {
+test "a balanced save that unlocks a judge after another's opening is refused" {
   var study = panel(["Ann", "Bo"])
   close_all(edit study)
   study.open_groups("Ann", signed("Dee"))
