@@ -1,7 +1,7 @@
 // Decides what a whole panel is served, so that no sample is favored. Samples are only numbers
 // here.
 //
-// The samples stand in a ring, in a random order, and a pattern lists places in that ring. Turning
+// The samples stand in a ring, in a random order, and a pattern lists places in that ring. Rotating
 // the ring one step at a time gives one order for each sample. Those orders are a Latin square,
 // which has every sample once at each position. The panel gets whole squares, and then part of one.
 
@@ -119,33 +119,36 @@ fn square(pattern: [Int], ring: [Int], count: Size) -> List<List<Int>> {
   claim is_within(Int(0 < count < ring.size), result, ring.size, pattern.size)
   claim if ring.size == 2 and pattern.size == 3 { is_pair_for(result, pattern) }
 
-  turns = spaced_turns(count, ring.size)
-  orders = turns.map(turn => turned(pattern, ring, turn))
-  proof square_is_balanced(pattern, ring, turns, orders)
-  proof if ring.size == 2 and pattern.size == 3 { square_is_a_pair(pattern, ring, turns, orders) }
+  rotations = spaced_rotations(count, ring.size)
+  orders = rotations.map(rotation => rotated(pattern, ring, rotation))
+  proof square_is_balanced(pattern, ring, rotations, orders)
+  proof if ring.size == 2 and pattern.size == 3 {
+    square_is_a_pair(pattern, ring, rotations, orders)
+  }
+
   orders
 }
 
-// Spaces the turns evenly around the ring, so that the run of places with an extra serving falls on
-// each sample about as often.
-fn spaced_turns(count: Size, ring_size: Size) -> List<Int> {
+// Spaces the rotations evenly around the ring, so that the run of places with an extra serving
+// falls on each sample about as often.
+fn spaced_rotations(count: Size, ring_size: Size) -> List<Int> {
   require ring_size >= 1
   claim result.size == count and are_spaced(result, ring_size)
 
-  turns = List.filled_by(count, at => Int(i128(at) * ring_size / count))
-  prove every end in 0..=ring_size { has_its_share(turns, end, ring_size) } by {
-    share_before(turns, end, ring_size)
+  rotations = List.filled_by(count, at => Int(i128(at) * ring_size / count))
+  prove every end in 0..=ring_size { has_its_share(rotations, end, ring_size) } by {
+    share_before(rotations, end, ring_size)
   }
 
-  turns
+  rotations
 }
 
-fn turned(pattern: [Int], ring: [Int], turn: Int) -> List<Int> {
-  require 0 <= turn < ring.size
+fn rotated(pattern: [Int], ring: [Int], rotation: Int) -> List<Int> {
+  require 0 <= rotation < ring.size
   proved require is_pattern(pattern, ring.size)
-  claim is_turned(result, pattern, ring, turn)
+  claim is_rotated(result, pattern, ring, rotation)
 
-  pattern.map(place => ring[(place + turn) % ring.size])
+  pattern.map(place => ring[(place + rotation) % ring.size])
 }
 
 // How many of the orders have this sample at this position.

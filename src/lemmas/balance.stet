@@ -1,4 +1,4 @@
-// Why squares with evenly spaced turns are balanced.
+// Why squares with evenly spaced rotations are balanced.
 
 part of balance
 
@@ -14,30 +14,36 @@ spec fn back(place: Int, steps: Int, n: Int) -> Int {
   if place >= steps { place - steps } else { place - steps + n }
 }
 
-spec fn is_turned(order: [Int], pattern: [Int], ring: [Int], turn: Int) -> Bool {
+spec fn is_rotated(order: [Int], pattern: [Int], ring: [Int], rotation: Int) -> Bool {
   order.size == pattern.size and every at, place in pattern {
-    ring.get(if place + turn < ring.size { place + turn } else { place + turn - ring.size })
-      == order[at]
+    ring.get(
+      if place + rotation < ring.size { place + rotation } else { place + rotation - ring.size }
+    ) == order[at]
   }
 }
 
-spec fn turns_before(turns: [Int], end: Int) -> Int { turns.count(turn => turn < end) }
-
-// Each stretch from the ring's start has its share of the turns, rounded up.
-spec fn are_spaced(turns: [Int], n: Int) -> Bool {
-  (every turn in turns { 0 <= turn < n }) and every end in 0..=n { has_its_share(turns, end, n) }
+spec fn rotations_before(rotations: [Int], end: Int) -> Int {
+  rotations.count(rotation => rotation < end)
 }
 
-spec fn has_its_share(turns: [Int], end: Int, n: Int) -> Bool {
-  end * turns.size <= n * turns_before(turns, end) < end * turns.size + n
+// Each stretch from the ring's start has its share of the rotations, rounded up.
+spec fn are_spaced(rotations: [Int], n: Int) -> Bool {
+  (every rotation in rotations { 0 <= rotation < n })
+    and every end in 0..=n { has_its_share(rotations, end, n) }
 }
 
-proof fn share_before(turns: [Int], end: Int, n: Int) {
-  require n >= 1 and 0 <= end <= n and every at, turn in turns { turn == at * n / turns.size }
-  claim has_its_share(turns, end, n)
+spec fn has_its_share(rotations: [Int], end: Int, n: Int) -> Bool {
+  end * rotations.size <= n * rotations_before(rotations, end) < end * rotations.size + n
+}
 
-  share = (end * turns.size + n - 1) / n
-  prove every at, turn in turns { (turn < end) == (at < share) }
+proof fn share_before(rotations: [Int], end: Int, n: Int) {
+  require n >= 1
+    and 0 <= end <= n
+    and every at, rotation in rotations { rotation == at * n / rotations.size }
+  claim has_its_share(rotations, end, n)
+
+  share = (end * rotations.size + n - 1) / n
+  prove every at, rotation in rotations { (rotation < end) == (at < share) }
 }
 
 // The balance is exact until the last orders are added.
@@ -61,106 +67,111 @@ proof fn zigzag_is_a_pattern(zigzag: [Int], n: Int) {
   }
 }
 
-proof fn turned_count(order: [Int], pattern: [Int], ring: [Int], turn: Int, place: Int) {
-  require is_shuffle(ring, ring.size) and 0 <= turn < ring.size and 0 <= place < ring.size
-  require (every p in pattern { 0 <= p < ring.size }) and is_turned(order, pattern, ring, turn)
-  claim order.count_of(ring[place]) == pattern.count_of(back(place, turn, ring.size))
+proof fn rotated_count(order: [Int], pattern: [Int], ring: [Int], rotation: Int, place: Int) {
+  require is_shuffle(ring, ring.size) and 0 <= rotation < ring.size and 0 <= place < ring.size
+  require (every p in pattern { 0 <= p < ring.size }) and is_rotated(order, pattern, ring, rotation)
+  claim order.count_of(ring[place]) == pattern.count_of(back(place, rotation, ring.size))
 
   if order.size > 0 {
-    turned_count(order[..order.size - 1], pattern[..order.size - 1], ring, turn, place)
+    rotated_count(order[..order.size - 1], pattern[..order.size - 1], ring, rotation, place)
   }
 }
 
-spec fn is_square(orders: [List<Int>], pattern: [Int], ring: [Int], turns: [Int]) -> Bool {
+spec fn is_square(orders: [List<Int>], pattern: [Int], ring: [Int], rotations: [Int]) -> Bool {
   is_shuffle(ring, ring.size)
     and is_pattern(pattern, ring.size)
-    and orders.size == turns.size
-    and every at, turn in turns {
-      0 <= turn < ring.size and is_turned(orders[at], pattern, ring, turn)
+    and orders.size == rotations.size
+    and every at, rotation in rotations {
+      0 <= rotation < ring.size and is_rotated(orders[at], pattern, ring, rotation)
     }
 }
 
-// How many of the turns are in the stretch of the ring that has this length and ends at `last`.
-spec fn turns_in(turns: [Int], last: Int, length: Int, n: Int) -> Int {
-  turns_before(turns, last + 1)
+// How many of the rotations are in the stretch of the ring that has this length and ends at `last`.
+spec fn rotations_in(rotations: [Int], last: Int, length: Int, n: Int) -> Int {
+  rotations_before(rotations, last + 1)
     + if length <= last + 1 {
-      -turns_before(turns, last + 1 - length)
+      -rotations_before(rotations, last + 1 - length)
     } else {
-      turns.size - turns_before(turns, last + 1 - length + n)
+      rotations.size - rotations_before(rotations, last + 1 - length + n)
     }
 }
 
-// Just one turn brings a sample to a position.
+// Just one rotation brings a sample to a position.
 proof fn position_in_square(
   orders: [List<Int>],
   pattern: [Int],
   ring: [Int],
-  turns: [Int],
+  rotations: [Int],
   place: Int,
   at: Int,
 ) {
-  require is_square(orders, pattern, ring, turns)
+  require is_square(orders, pattern, ring, rotations)
     and 0 <= place < ring.size
     and 0 <= at < pattern.size
   claim servings_at(orders, at, ring[place])
-    == turns_in(turns, back(place, pattern[at], ring.size), 1, ring.size)
+    == rotations_in(rotations, back(place, pattern[at], ring.size), 1, ring.size)
 
-  if turns.size > 0 {
-    last = turns.size - 1
-    position_in_square(orders[..last], pattern, ring, turns[..last], place, at)
+  if rotations.size > 0 {
+    last = rotations.size - 1
+    position_in_square(orders[..last], pattern, ring, rotations[..last], place, at)
   }
 }
 
-// A stretch of turns gives it an extra serving.
+// A stretch of rotations gives it an extra serving.
 proof fn cups_in_square(
   orders: [List<Int>],
   pattern: [Int],
   ring: [Int],
-  turns: [Int],
+  rotations: [Int],
   place: Int,
   usual: Int,
   extras: Int,
 ) {
-  require is_square(orders, pattern, ring, turns)
+  require is_square(orders, pattern, ring, rotations)
     and 0 <= place < ring.size
     and 0 <= extras < ring.size
   require every p in 0..ring.size { pattern.count_of(p) == usual + Int(p < extras) }
   claim servings_in_all(orders, ring[place])
-    == turns.size * usual + turns_in(turns, place, extras, ring.size)
+    == rotations.size * usual + rotations_in(rotations, place, extras, ring.size)
 
-  if turns.size > 0 {
-    last = turns.size - 1
-    cups_in_square(orders[..last], pattern, ring, turns[..last], place, usual, extras)
-    turned_count(orders[last], pattern, ring, turns[last], place)
+  if rotations.size > 0 {
+    last = rotations.size - 1
+    cups_in_square(orders[..last], pattern, ring, rotations[..last], place, usual, extras)
+    rotated_count(orders[last], pattern, ring, rotations[last], place)
   }
 }
 
-// Every stretch has its share of the turns, rounded one way or the other.
-proof fn stretch_has_its_share(turns: [Int], last: Int, length: Int, n: Int) {
-  require are_spaced(turns, n) and 0 <= last < n and 0 <= length <= n
-  claim length * turns.size - n < n * turns_in(turns, last, length, n) < length * turns.size + n
+// Every stretch has its share of the rotations, rounded one way or the other.
+proof fn stretch_has_its_share(rotations: [Int], last: Int, length: Int, n: Int) {
+  require are_spaced(rotations, n) and 0 <= last < n and 0 <= length <= n
+  claim length * rotations.size - n
+    < n * rotations_in(rotations, last, length, n)
+    < length * rotations.size + n
 }
 
-proof fn stretches_are_alike(turns: [Int], a: Int, b: Int, length: Int, n: Int) {
-  require are_spaced(turns, n) and 0 <= a < n and 0 <= b < n and 0 <= length <= n
-  require turns.size <= n
-  claim turns_in(turns, a, length, n) <= turns_in(turns, b, length, n) + Int(0 < turns.size < n)
+proof fn stretches_are_alike(rotations: [Int], a: Int, b: Int, length: Int, n: Int) {
+  require are_spaced(rotations, n) and 0 <= a < n and 0 <= b < n and 0 <= length <= n
+  require rotations.size <= n
+  claim rotations_in(rotations, a, length, n)
+    <= rotations_in(rotations, b, length, n) + Int(0 < rotations.size < n)
 
   // Both counts are the same share, rounded.
-  stretch_has_its_share(turns, a, length, n)
-  stretch_has_its_share(turns, b, length, n)
+  stretch_has_its_share(rotations, a, length, n)
+  stretch_has_its_share(rotations, b, length, n)
 }
 
-proof fn square_is_balanced(pattern: [Int], ring: [Int], turns: [Int], orders: [List<Int>]) {
-  require is_square(orders, pattern, ring, turns)
-    and are_spaced(turns, ring.size)
-    and turns.size <= ring.size
+proof fn square_is_balanced(pattern: [Int], ring: [Int], rotations: [Int], orders: [List<Int>]) {
+  require is_square(orders, pattern, ring, rotations)
+    and are_spaced(rotations, ring.size)
+    and rotations.size <= ring.size
   claim every order in orders { order.size == pattern.size and serves_all(order, ring.size) }
-  claim is_within(Int(0 < turns.size < ring.size), orders, ring.size, pattern.size)
+  claim is_within(Int(0 < rotations.size < ring.size), orders, ring.size, pattern.size)
 
   prove every at, order in orders { serves_all(order, ring.size) } by {
     prove every sample in 0..ring.size { order.has(sample) } by {
-      if ring.find(sample) is some(place) { turned_count(order, pattern, ring, turns[at], place) }
+      if ring.find(sample) is some(place) {
+        rotated_count(order, pattern, ring, rotations[at], place)
+      }
     }
   }
 
@@ -168,19 +179,19 @@ proof fn square_is_balanced(pattern: [Int], ring: [Int], turns: [Int], orders: [
   repeats = pattern.size - n
   prove every a in 0..n {
     every b in 0..n {
-      is_close(Int(0 < turns.size < n), orders, a, b, pattern.size)
+      is_close(Int(0 < rotations.size < n), orders, a, b, pattern.size)
     }
   } by {
     if ring.find(a) is some(x) and ring.find(b) is some(y) {
-      cups_in_square(orders, pattern, ring, turns, x, 1 + repeats / n, repeats % n)
-      cups_in_square(orders, pattern, ring, turns, y, 1 + repeats / n, repeats % n)
-      stretches_are_alike(turns, x, y, repeats % n, n)
+      cups_in_square(orders, pattern, ring, rotations, x, 1 + repeats / n, repeats % n)
+      cups_in_square(orders, pattern, ring, rotations, y, 1 + repeats / n, repeats % n)
+      stretches_are_alike(rotations, x, y, repeats % n, n)
       prove every at in 0..pattern.size {
-        servings_at(orders, at, a) <= servings_at(orders, at, b) + Int(0 < turns.size < n)
+        servings_at(orders, at, a) <= servings_at(orders, at, b) + Int(0 < rotations.size < n)
       } by {
-        position_in_square(orders, pattern, ring, turns, x, at)
-        position_in_square(orders, pattern, ring, turns, y, at)
-        stretches_are_alike(turns, back(x, pattern[at], n), back(y, pattern[at], n), 1, n)
+        position_in_square(orders, pattern, ring, rotations, x, at)
+        position_in_square(orders, pattern, ring, rotations, y, at)
+        stretches_are_alike(rotations, back(x, pattern[at], n), back(y, pattern[at], n), 1, n)
       }
     }
   }

@@ -50,17 +50,20 @@ proof fn three_odd_cups(positions: [Int], patterns: [List<Int>]) {
   }
 }
 
-proof fn square_is_a_pair(pattern: [Int], ring: [Int], turns: [Int], orders: [List<Int>]) {
-  require ring.size == 2 and pattern.size == 3 and turns.size <= 2
-  require is_square(orders, pattern, ring, turns) and are_spaced(turns, 2)
+proof fn square_is_a_pair(pattern: [Int], ring: [Int], rotations: [Int], orders: [List<Int>]) {
+  require ring.size == 2 and pattern.size == 3 and rotations.size <= 2
+  require is_square(orders, pattern, ring, rotations) and are_spaced(rotations, 2)
   claim is_pair_for(orders, pattern)
 
   prove pattern[0] + pattern[1] + pattern[2] == 1
-  prove if turns.size == 2 { turns == [turns[0], turns[1]] and turns[0] != turns[1] }
+  prove if rotations.size == 2 {
+    rotations == [rotations[0], rotations[1]] and rotations[0] != rotations[1]
+  }
+
   prove every i, order in orders {
     every odd in 0..2 {
       every at in 0..3 {
-        is_odd_cup(order, odd, at) == (is_odd_cup(pattern, 1, at) and odd == ring[1 - turns[i]])
+        is_odd_cup(order, odd, at) == (is_odd_cup(pattern, 1, at) and odd == ring[1 - rotations[i]])
       }
     }
   }
