@@ -1,7 +1,7 @@
 // Rules that compare several calls. This file is only here for its proofs.
 
 import ./src/alphabet { Alphabet }
-import ./src/codes { are_apart, turns_into }
+import ./src/codes { are_apart, flips_into }
 import ./src/event { Score, Stamp }
 import ./src/groups { names_ignore_the_order }
 import ./src/plan { Plan }
@@ -21,7 +21,7 @@ pub proof fn no_slip_gives_another_code(study: Study, judge: Str, i: Size, other
 }
 
 // With the default alphabet, no code of a new study is another of its codes upside down.
-pub proof fn no_turn_gives_another_code(
+pub proof fn no_flip_gives_another_code(
   plan: Plan,
   random: [u8],
   judge: Str,
@@ -35,7 +35,7 @@ pub proof fn no_turn_gives_another_code(
       and study.sheet(judge) returns a
       and study.sheet(other) returns b {
     if i < a.codes.size and j < b.codes.size {
-      not turns_into(utf8_chars(a.codes[i]), utf8_chars(b.codes[j]))
+      not flips_into(utf8_chars(a.codes[i]), utf8_chars(b.codes[j]))
     }
   }
 }

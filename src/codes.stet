@@ -3,20 +3,15 @@
 // A code is random but for its last character, which makes its checksum 1. The checksum is the one
 // in ISO 7064's MOD 11-2, with the smallest odd modulus that covers the alphabet. Here a "digit" is
 // a character's position in the alphabet.
+//
+// The checksum doesn't catch a code that's read upside down. For the default alphabet,
+// src/upside_down.stet does that, by replacing a few codes once they've all been drawn.
 
-part lemmas/codes
+part upside_down, lemmas/codes, lemmas/upside_down
 
 import ./alphabet { Alphabet }
 import ./dice { Dice }
 import ./edition { Edition }
-
-// How many default codes one digit holds, then two, and so on, if a study may have just one of each
-// pair that turn into each other. The last is more than a list can hold.
-const upright_room: List<Int> = [
-  1, 9, 90, 905, 9_082, 90_827, 908_782, 9_089_311, 90_900_963, 909_050_402, 9_090_704_367,
-  90_908_090_745, 909_085_851_989, 9_090_883_831_007, 90_908_964_871_804, 909_090_277_907_365,
-  9_090_905_938_368_865, 90_909_075_145_543_477,
-]
 
 // Two codes differ in at least two positions, and no swap of neighbors turns the first into the
 // second.
@@ -36,35 +31,11 @@ pub spec fn are_all_apart(codes: [Text]) -> Bool {
   }
 }
 
-// Turned over, the first code reads as the second.
-pub spec fn turns_into(a: [Int], b: [Int]) -> Bool {
-  a.size == b.size and every i in 0..a.size { is_upside_down(a[i], b[a.size - 1 - i]) }
-}
-
-spec fn is_upside_down(a: Int, b: Int) -> Bool {
-  (a == b and (a == '0' or a == '1' or a == '8'))
-    or (a == '6' and b == '9')
-    or (a == '9' and b == '6')
-}
-
-pub spec fn are_all_upright(codes: [Text]) -> Bool {
-  every i in 0..codes.size {
-    every j in 0..codes.size {
-      i == j or not turns_into(utf8_chars(codes[i]), utf8_chars(codes[j]))
-    }
-  }
-}
-
-// Whether codes have to stay apart when they're turned over.
-pub fn minds_turning(alphabet: Alphabet, edition: Edition) -> Bool {
-  edition.keeps_codes_upright and alphabet.chars == Alphabet.digits().chars
-}
-
 // Returns the fewest characters that leave room for this many codes.
 pub fn shortest_length(alphabet: Alphabet, count: Size, edition: Edition) -> Int {
   claim result >= 1
 
-  if minds_turning(alphabet, edition) { return 1 + upright_room.count(room => room < count) }
+  if must_be_upright(alphabet, edition) { return shortest_upright_length(count) }
   base = alphabet.chars.size
 
   // A body is a code without its check digit.
@@ -84,7 +55,8 @@ pub fn shortest_length(alphabet: Alphabet, count: Size, edition: Edition) -> Int
   length
 }
 
-// Every list of `count` different codes is equally likely, until any that turn over are replaced.
+// Every list of `count` different codes is equally likely, but for any that have to be replaced
+// for being another upside down.
 pub fn draw_codes(
   alphabet: Alphabet,
   length: Size,
@@ -94,7 +66,7 @@ pub fn draw_codes(
 ) -> List<Text> {
   require length >= shortest_length(alphabet, count, edition)
   claim result.size == count and are_all_apart(result)
-  claim if minds_turning(alphabet, edition) { are_all_upright(result) }
+  claim if must_be_upright(alphabet, edition) { are_all_upright(result) }
 
   base = alphabet.chars.size
   var drawn = Set<List<Int>>()
@@ -104,59 +76,8 @@ pub fn draw_codes(
     if try_code(base, length, edit dice) is some(digits) { drawn.add(digits) }
   }
 
-  if minds_turning(alphabet, edition) { drawn = made_upright(drawn, length, edit dice) }
-  codes = drawn.keys()
-  texts = spell_all(codes, alphabet, length)
-  proof if minds_turning(alphabet, edition) { spelling_keeps_upright(codes, texts, alphabet) }
-  texts
-}
-
-// Replaces each code that's an earlier one upside down. The others stay, and keep their places.
-fn made_upright(drawn: Set<List<Int>>, length: Size, edit dice: Dice) -> Set<List<Int>> {
-  proved require every code in drawn { is_code(code, 10, length) }
-  claim result.size == drawn.size and is_upright_set(result, length)
-
-  var kept = Set<List<Int>>()
-  for at, original in drawn.keys() {
-    invariant kept.size == at and is_upright_set(kept, length)
-
-    var code = original
-    while has_either_way(kept, code) or (code != original and has_either_way(drawn, code)) {
-      invariant is_code(code, 10, length)
-
-      if try_code(10, length, edit dice) is some(other) { code = other }
-    }
-
-    kept.add(code)
-  }
-
-  kept
-}
-
-fn has_either_way(codes: Set<List<Int>>, code: [Int]) -> Bool {
-  claim result or every other in codes {
-    other != code and not is_turn_of(code, other) and not is_turn_of(other, code)
-  }
-
-  codes.has(code) or codes.has(turned(code))
-}
-
-fn turned(code: [Int]) -> List<Int> {
-  claim every other: List<Int> {
-    if is_turn_of(code, other) or is_turn_of(other, code) { result == other }
-  }
-
-  code.reversed().map(digit => turned_digit(digit))
-}
-
-// What a digit reads as upside down. Most read as no digit, and so as no part of a code.
-table turned_digit(digit: Int) -> Int {
-  0    => 0
-  1    => 1
-  6    => 9
-  8    => 8
-  9    => 6
-  else => -1
+  if must_be_upright(alphabet, edition) { return spell_upright(drawn, length, edit dice) }
+  spell_all(drawn.keys(), alphabet, length)
 }
 
 // Draws all but the last digit, and returns none if the alphabet lacks the one that has to follow.

@@ -56,22 +56,22 @@ expect shortest_length(Alphabet.digits(), 91, :first) == 3
 expect shortest_length(Alphabet.digits(), 1 << 56, latest) == 18
 expect shortest_length(Alphabet("01"), 1 << 56, latest) == 58
 
-// Counts the codes whose turned form is a code too, or with `is_own`, is the same code. It fills in
-// the digits from both ends, and keeps only the two checksums.
-fn turning_count(length: Size, is_own: Bool) -> Int {
-  turns = [(0, 0), (1, 1), (6, 9), (8, 8), (9, 6)]
+// Counts the codes whose flipped form is a code too, or with `is_own`, is the same code. It fills
+// in the digits from both ends, and keeps only the two checksums.
+fn flipping_count(length: Size, is_own: Bool) -> Int {
+  flips = [(0, 0), (1, 1), (6, 9), (8, 8), (9, 6)]
   var ways = Map.of_pairs([((0, 0), 1)])
   for low in 0..(length + 1) / 2 {
     high = length - 1 - low
     var next = Map<(Int, Int), Int>()
-    for (a, turned_a) in turns {
-      for (b, turned_b) in turns {
-        if (is_own and b != turned_a) or (low == high and a != b) { continue }
+    for (a, flipped_a) in flips {
+      for (b, flipped_b) in flips {
+        if (is_own and b != flipped_a) or (low == high and a != b) { continue }
         weight = if low == high { 0 } else { 1 << high }
-        for (sum, turned_sum), count in ways {
+        for (sum, flipped_sum), count in ways {
           sums = (
             (sum + a * (1 << low) + b * weight) % 11,
-            (turned_sum + turned_b * (1 << low) + turned_a * weight) % 11,
+            (flipped_sum + flipped_b * (1 << low) + flipped_a * weight) % 11,
           )
 
           next.get_or_insert(sums, 0) += count
@@ -85,11 +85,11 @@ fn turning_count(length: Size, is_own: Bool) -> Int {
   ways.get((1, 1)) else 0
 }
 
-test "the default alphabet has room for all of its codes, but for one of each turning pair" {
+test "the default alphabet has room for all of its codes, but for one of each pair that flip" {
   var codes = 0
   for at, room in upright_room {
     codes = 10.pow(at) - codes
-    pairs = (turning_count(at + 1, is_own: false) - turning_count(at + 1, is_own: true)) / 2
+    pairs = (flipping_count(at + 1, is_own: false) - flipping_count(at + 1, is_own: true)) / 2
     expect room == codes - pairs
   }
 }

@@ -4,7 +4,7 @@ import json
 
 import ./alphabet { Alphabet }
 import ./balance { are_triangles_within, draw_balanced_orders, is_even_triangle_test, is_within }
-import ./codes { are_all_apart, are_all_upright, are_apart, draw_codes, minds_turning }
+import ./codes { are_all_apart, are_all_upright, are_apart, draw_codes, must_be_upright }
 import ./dice { Dice, is_shuffle }
 import ./edition { Edition }
 import ./order { draw_order, serves_all }
@@ -74,7 +74,7 @@ fn codes_for(
   random: [u8],
 ) -> List<Text> {
   claim result.size == count and are_all_apart(result)
-  claim if minds_turning(alphabet, edition) { are_all_upright(result) }
+  claim if must_be_upright(alphabet, edition) { are_all_upright(result) }
 
   var dice = Dice(random, "codes")
   draw_codes(alphabet, length, count, edit dice, edition)

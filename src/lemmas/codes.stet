@@ -1,5 +1,4 @@
-// Why two different codes with the same checksum are always apart, and why none of the default
-// ones turns into another.
+// Why two different codes with the same checksum are always apart.
 
 part of codes
 
@@ -102,25 +101,4 @@ proof fn spelling_keeps_apart(
 ) {
   require are_apart(a, b) and spells(a_chars, a, alphabet) and spells(b_chars, b, alphabet)
   claim are_apart(a_chars, b_chars)
-}
-
-// `turns_into`, for default codes that haven't been spelled yet.
-spec fn is_turn_of(a: [Int], b: [Int]) -> Bool {
-  a.size == b.size and every i in 0..a.size { is_upside_down(48 + a[i], 48 + b[a.size - 1 - i]) }
-}
-
-spec fn is_upright_set(codes: Set<List<Int>>, length: Int) -> Bool {
-  every a in codes {
-    is_code(a, 10, length) and every b in codes { a == b or not is_turn_of(a, b) }
-  }
-}
-
-proof fn spelling_keeps_upright(codes: [List<Int>], texts: [Text], alphabet: Alphabet) {
-  require alphabet.chars == Alphabet.digits().chars and texts.size == codes.size
-  require every at, code in codes { spells(utf8_chars(texts[at]), code, alphabet) }
-  require every i, a in codes {
-    every j, b in codes { i == j or not is_turn_of(a, b) }
-  }
-
-  claim are_all_upright(texts)
 }

@@ -42,14 +42,14 @@ test "four digits hold 905 codes" {
 const upside_down: Map<Char, Char> =
   Map.of_pairs([('0', '0'), ('1', '1'), ('6', '9'), ('8', '8'), ('9', '6')])
 
-// A code that doesn't turn over comes out too short to match another.
-fn turned_over(code: Str) -> Text {
+// A code that can't be read upside down comes out too short to match another.
+fn flipped(code: Str) -> Text {
   Text.from_chars(code.char_list().reversed().filter_map(c => upside_down.get(c)))
 }
 
-fn turning_codes(study: Study) -> List<Text> {
+fn flipping_codes(study: Study) -> List<Text> {
   codes = Set.of(codes_of(study))
-  codes.keys().filter(code => turned_over(code) != code and codes.has(turned_over(code)))
+  codes.keys().filter(code => flipped(code) != code and codes.has(flipped(code)))
 }
 
 type Servings = Int where 1 <= it <= 300
@@ -61,12 +61,12 @@ test "no default code is another upside down, on any sheet" (
   seed: u32,
 ) {
   plan = Plan { ..lots(1), judges: List.filled_by(judges, n => "Judge {n}"), repeats: servings - 1 }
-  expect turning_codes(Study(plan, seed.zero_pad(16))) == []
+  expect flipping_codes(Study(plan, seed.zero_pad(16))) == []
 }
 
 test "no default code is another upside down when five digits are full" {
   study = Study(Plan { ..lots(1), repeats: 9081 }, random)
-  expect turning_codes(study) == [] and codes_of(study)[0].size == 5
+  expect flipping_codes(study) == [] and codes_of(study)[0].size == 5
 }
 
 test "a study has the first edition's codes, but for those that were another upside down" (
@@ -78,7 +78,7 @@ test "a study has the first edition's codes, but for those that were another ups
   before = draw_codes(Alphabet.digits(), length, servings, edit dice, :first)
   plan = Plan { ..lots(1), repeats: servings - 1, code_length: length }
   for at, code in codes_of(Study(plan, seed.zero_pad(16))) {
-    expect (code != before[at]) == before[..at].has(turned_over(before[at]))
+    expect (code != before[at]) == before[..at].has(flipped(before[at]))
   }
 }
 
