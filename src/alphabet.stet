@@ -2,7 +2,7 @@
 
 import unicode
 
-import ./reading { leaves_ink }
+import ./characters { is_mark, is_of_right_to_left_script, is_same_letter, leaves_ink }
 
 pub type Alphabet { pub readonly chars: List<Char> }
   claim @chars.size >= 2
@@ -115,11 +115,9 @@ pub fn Alphabet.normalize(self, typed: Str) -> Text {
 }
 
 fn prints_by_itself(c: Char) -> Bool {
-  is_mark = unicode.category(c) is :nonspacing_mark | :spacing_mark | :enclosing_mark
-
   // Half a flag, a skin tone or a part of a Hangul syllable merges with what's beside it.
   merges = unicode.grapheme_count("{c}{c}") < 2
-  unicode.is_printable(c) and leaves_ink(c) and not (is_mark or merges)
+  unicode.is_printable(c) and leaves_ink(c) and not (is_mark(c) or merges)
 }
 
 // Text that runs both ways is reordered in print, where two codes could then look the same. Even a
@@ -130,14 +128,6 @@ fn run_the_same_way(a: Char, b: Char) -> Bool {
     or (unicode.is_letter(a) and unicode.is_letter(b))
     or (unicode.is_digit(a) and unicode.is_digit(b) and unicode.script(a) == unicode.script(b))
 }
-
-// Unicode keeps the scripts that are written from right to left in these blocks.
-pub fn is_of_right_to_left_script(c: Char) -> Bool {
-  Int(c) is 0x590..=0x8ff | 0xfb1d..=0xfdff | 0xfe70..=0xfeff | 0x10800..=0x10fff
-    | 0x1e800..=0x1efff
-}
-
-fn is_same_letter(a: Char, b: Char) -> Bool { unicode.fold_char(a) == unicode.fold_char(b) }
 
 // Two characters look alike if they share one of these. A wide or styled form has the shapes of the
 // plain one, and an accented letter has its base letter's, with the accent.

@@ -3,7 +3,7 @@
 import csv
 import unicode
 
-import ./alphabet { is_of_right_to_left_script }
+import ./characters { is_of_right_to_left_script }
 
 const left_to_right_mark = '\u{200e}'
 

@@ -5,6 +5,8 @@
 
 import unicode
 
+import ./characters { is_apostrophe_letter, is_gap, is_mark, is_numeral, is_unseen, leaves_ink }
+
 const dot_above = '\u{307}'
 
 // Two names have the same key if they differ only in case, in the kind or number of their spaces,
@@ -43,7 +45,7 @@ fn letters_and_digits(key: Str) -> Text {
       if do_accents_count or unicode.script(c) is not :inherited | :common { kept.push_char(c) }
     } else {
       if is_letter_or_digit(c) { kept.push_char(c) }
-      do_accents_count = is_letter(c) and unicode.script(c) is not :latin | :greek
+      do_accents_count = is_letter_of_a_name(c) and unicode.script(c) is not :latin | :greek
     }
   }
 
@@ -53,7 +55,8 @@ fn letters_and_digits(key: Str) -> Text {
 pub fn word_keys(name: Str) -> List<Text> { words_of(name).map(word => one_i_key(word)) }
 
 // A word is a whole run of letters, of any script, with their accents. Characters that can't be
-// seen are left out, and don't end one.
+// seen are left out, and don't end one. Words aren't compared between two signatures, so they go by
+// Unicode's letters as they are, and ʼ is part of one.
 fn words_of(name: Str) -> List<Text> {
   var spaced = "", is_in_word = false
   for c in name.chars {
@@ -67,22 +70,7 @@ fn words_of(name: Str) -> List<Text> {
 
 pub fn is_blank(text: Str) -> Bool { not text.chars.any(leaves_ink) }
 
-pub fn leaves_ink(c: Char) -> Bool { not is_gap(c) and not is_unseen(c) }
+fn is_letter_or_digit(c: Char) -> Bool { is_letter_of_a_name(c) or is_numeral(c) }
 
-// Unicode counts the Braille cell with no dots as a symbol.
-fn is_gap(c: Char) -> Bool { c.is_space() or c == '\u{2800}' }
-
-fn is_letter_or_digit(c: Char) -> Bool {
-  is_letter(c) or unicode.category(c) is :decimal_number | :letter_number | :other_number
-}
-
-// Unicode counts a few apostrophes and primes as letters, such as the one in Ukrainian names.
-fn is_letter(c: Char) -> Bool { unicode.is_letter(c) and c is not '\u{2b9}'..='\u{2bf}' }
-
-fn is_mark(c: Char) -> Bool {
-  unicode.category(c) is :nonspacing_mark | :spacing_mark | :enclosing_mark
-}
-
-fn is_unseen(c: Char) -> Bool {
-  unicode.is_default_ignorable(c) or (unicode.category(c) == :control and not c.is_space())
-}
+// A person may sign with ʼ one day and with ' the next, so in a name both are signs.
+fn is_letter_of_a_name(c: Char) -> Bool { unicode.is_letter(c) and not is_apostrophe_letter(c) }
