@@ -2,6 +2,8 @@
 
 import unicode
 
+pub const left_to_right_mark = '\u{200e}'
+
 pub fn leaves_ink(c: Char) -> Bool { not is_gap(c) and not is_unseen(c) }
 
 // Unicode counts the Braille cell with no dots as a symbol.
@@ -28,5 +30,8 @@ pub fn is_of_right_to_left_script(c: Char) -> Bool {
   Int(c) is 0x590..=0x8ff | 0xfb1d..=0xfdff | 0xfe70..=0xfeff | 0x10800..=0x10fff
     | 0x1e800..=0x1efff
 }
+
+// The invisible marks that count as a left-to-right, a right-to-left or an Arabic letter.
+pub fn is_direction_mark(c: Char) -> Bool { c is '\u{200e}' | '\u{200f}' | '\u{61c}' }
 
 pub fn is_same_letter(a: Char, b: Char) -> Bool { unicode.fold_char(a) == unicode.fold_char(b) }

@@ -1,9 +1,8 @@
 // The things that a study records.
 
 import json { Json }
-import unicode
 
-import ./printout { with_code_in_place }
+import ./printout { printed_code, printed_text }
 
 // The range leaves room for the difference between any two scores.
 pub type Score = Decimal(6) where -1_000_000_000_000 <= it <= 1_000_000_000_000
@@ -26,27 +25,26 @@ pub data Event { stamp: Stamp, action: Action }
 pub Event is Json
 
 Event is Shown {
-  // A table's row has no line breaks, so a name or a reason can't pass for another event.
   fn text(self) -> Text {
-    row = unicode.format_table([["{@stamp.at}", "{@stamp.by} {describe(@action)}"]], [])
-    line = row.trim_end()
-    :scored(_, code, score) = @action else return line
-    with_code_in_place(line, code, end: line.size - ": {score_text(score)}".size)
+    line = "{@stamp.at}  {printed_text(@stamp.by)} {describe(@action)}"
+    line.trim_end()
   }
 }
 
 pub fn score_text(score: Score) -> Text { score.text().without_trailing_zeros() }
 
+// Each name and reason goes through `printed_text`, so that none can pass for another event.
 fn describe(action: Action) -> Text {
   match action {
     :took_filling_list => "took the filling list"
     :took_labeling_list => "took the labeling list"
-    :overrode_split(reason) => "overrode the split of the lists: {reason}"
-    :scored(judge, code, score) => "entered {judge}'s score for {code}: {score_text(score)}"
-    :locked(judge) => "locked {judge}'s scores"
-    :overrode_lock(judge, reason) => "overrode {judge}'s lock: {reason}"
-    :opened_groups(judge) => "opened {judge}'s groups"
-    :opened_identities(judge) => "opened {judge}'s identities"
-    :unlocked(judge, reason) => "unlocked {judge}'s scores: {reason}"
+    :overrode_split(reason) => "overrode the split of the lists: {printed_text(reason)}"
+    :scored(judge, code, score) =>
+      "entered {printed_text(judge)}'s score for {printed_code(code)}: {score_text(score)}"
+    :locked(judge) => "locked {printed_text(judge)}'s scores"
+    :overrode_lock(judge, reason) => "overrode {printed_text(judge)}'s lock: {printed_text(reason)}"
+    :opened_groups(judge) => "opened {printed_text(judge)}'s groups"
+    :opened_identities(judge) => "opened {printed_text(judge)}'s identities"
+    :unlocked(judge, reason) => "unlocked {printed_text(judge)}'s scores: {printed_text(reason)}"
   }
 }

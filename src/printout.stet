@@ -1,11 +1,12 @@
-// Writes a table for people, to print or to open in a spreadsheet.
+// Writes a table for people, to print or to open in a spreadsheet. The log prints its names and
+// codes as a table's cells do.
 
 import csv
 import unicode
 
-import ./characters { is_of_right_to_left_script }
+import ./characters { is_direction_mark, is_of_right_to_left_script, left_to_right_mark }
 
-const left_to_right_mark = '\u{200e}'
+const column_gap = 2
 
 // A column's title, and how to keep a spreadsheet from changing its cells, as from 012 to 12.
 // Names are :codes too, since :words would let a sample such as MAR12 become a date.
@@ -17,35 +18,65 @@ pub data Printout {
   code_column: Size? = none,  // The codes in this column are kept in place when it's printed.
 }
 
+// Lays the table out as `unicode.format_table` does. That can't be used, since it would drop the
+// marks around a code.
 pub fn Printout.aligned(self) -> Text {
-  rows = [@titles()] + @rows
-  table = unicode.format_table(rows, [])
-  column = @code_column else return table
-  if not @rows.any(row => is_right_to_left(row[column])) { return table }
-
-  // `format_table` drops marks, so they go in afterward. A table that stops at the codes shows
-  // where each one ends.
-  up_to_codes = unicode.format_table(rows.map(row => copy row[..=column]), [])
-  starts = up_to_codes.lines()
-  var marked = ""
-  for at, line in table.lines() {
-    marked.add("{with_code_in_place(line, rows[at][column], end: starts[at].size)}\n")
+  var rows = [@titles()] + @rows, widths = List<Int>()
+  for edit row in rows {
+    if widths.size < row.size { widths.grow_to(row.size, 0) }
+    for column, edit cell in row {
+      cell = if column == @code_column { printed_code(cell) } else { printed_text(cell) }
+      widths[column] = max(widths[column], unicode.display_width(cell))
+    }
   }
 
-  marked
+  var table = ""
+  for row in rows { add_line(edit table, row, widths) }
+  table
 }
 
-// In print, a right-to-left code would change places with a number or such a name beside it. So
-// this puts an invisible mark on each side of the code that ends at `end`, if it's one of those.
-pub fn with_code_in_place(line: Str, code: Str, end: Size) -> Text {
-  if is_right_to_left(code) and line[..end].strip_suffix(code) is some(before) {
-    "{before}{left_to_right_mark}{code}{left_to_right_mark}{line[end..]}"
+fn add_line(edit table: Text, cells: [Text], widths: [Int]) {
+  // Padding waits for the next cell that has something in it, so no line ends with any.
+  var padding = 0
+  for column, cell in cells {
+    if not cell.is_empty() {
+      for _ in 0..padding { table.push(' ') }
+      table.add(cell)
+      padding = 0
+    }
+
+    padding += widths[column] - unicode.display_width(cell) + column_gap
+  }
+
+  table.push('\n')
+}
+
+// A caller's text mustn't break its line or change that line's direction. So its marks of direction
+// are left out, and anything else that's unsafe to print is replaced.
+pub fn printed_text(text: Str) -> Text {
+  if is_safe_to_print(text) { return text }
+
+  var printed = ""
+  for c in text.chars {
+    if is_direction_mark(c) { continue }
+    printed.push_char(if c.is_unsafe_to_print() { '\u{fffd}' } else { c })
+  }
+
+  printed
+}
+
+// In print, a right-to-left code would change places with a number or such a name beside it, so it
+// gets an invisible mark on each side. What's unsafe to print is no new alphabet's code, and is
+// taken for any other text.
+pub fn printed_code(code: Str) -> Text {
+  if code.chars.any(is_of_right_to_left_script) and is_safe_to_print(code) {
+    "{left_to_right_mark}{code}{left_to_right_mark}"
   } else {
-    line
+    printed_text(code)
   }
 }
 
-fn is_right_to_left(code: Str) -> Bool { code.chars.any(is_of_right_to_left_script) }
+fn is_safe_to_print(text: Str) -> Bool { not text.chars.any(c => c.is_unsafe_to_print()) }
 
 pub fn Printout.spreadsheet(self) -> Text {
   var writer = csv.Writer.for_people(',', @columns.map(((_, format)) => format))

@@ -1,4 +1,4 @@
-import blindlabels { Key, KeyRow, Plan, Study }
+import blindlabels { Action, Event, Key, KeyRow, Plan, Study }
 
 import ./helpers { force_open, random, signed, small_study, tea_study }
 
@@ -56,6 +56,22 @@ test "the log says who took each list, who overrode the split and who locked" {
     "1970-01-01T00:00:00.000Z  Eve overrode the split of the lists: Fay is ill",
     "1970-01-01T00:00:00.000Z  Ann locked Ann's scores",
   ]
+}
+
+test "no name, code or reason breaks an event's line" (other: Text) {
+  text = "Bo\n\u{200f}{other}"
+  action = each(
+    Action.overrode_split(text),
+    :scored(text, text, 5),
+    :locked(text),
+    :overrode_lock(text, text),
+    :opened_groups(text),
+    :opened_identities(text),
+    :unlocked(text, text),
+  )
+
+  line = "{Event { stamp: signed(text), action }}"
+  expect not line.chars.any(c => c.is_unsafe_to_print()) and not line.ends_with(" ")
 }
 
 test "the table of positions prints as far as the key is open" {
