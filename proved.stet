@@ -40,18 +40,9 @@ pub proof fn no_flip_gives_another_code(
   }
 }
 
-// Whatever the samples are, the same random bytes give the same sheets.
-pub proof fn sheets_ignore_identities(plan: Plan, samples: List<Text>, random: [u8], judge: Str) {
-  require samples.size == plan.samples.size and plan.judges.has(judge)
-  claim if Study.new(plan, random) returns a
-      and Study.new(Plan { ..plan, samples }, random) returns b {
-    a.sheet(judge) == b.sheet(judge)
-  }
-}
-
-// The sheets don't even depend on which servings are samples and which are repeats. They're the
-// sheets of a study that has one sample throughout, so no code can follow a sample's place in the
-// plan, or mark a repeat.
+// The same random bytes give the same sheets, whatever the samples are and however many of the
+// servings are repeats. They're the sheets of a study that has one sample throughout, so no code
+// can follow a sample's place in the plan, or mark a repeat.
 pub proof fn sheets_ignore_what_is_served(
   plan: Plan,
   samples: List<Text>,

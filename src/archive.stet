@@ -48,21 +48,25 @@ pub fn Archive.encode(self) -> Text {
   json.encode(Envelope { checksum: digest(study.text()), study })
 }
 
+// A save that's still as it was written matches its checksum, and is decoded at once. The other
+// path takes more than twice as long to load a study, and would refuse a key that a later release
+// added.
 pub fn Archive.decode(saved: [u8]) -> Archive fails LoadError {
   envelope = json.decode<Envelope>(saved) catch _ { fail :damaged }
   study = envelope.study.text()
-  if digest(study) == envelope.checksum {
-    return envelope.study.decode<Archive>() catch _ { fail :damaged }
-  }
+  if digest(study) != envelope.checksum { return decode_rewritten(study, envelope.checksum) }
+  envelope.study.decode<Archive>() catch _ { fail :damaged }
+}
 
-  // Another tool may have written the same values its own way. The checksum is of the text that
-  // `encode` writes for them, so that text has to stay the same in later releases.
+// Another tool may have written the same values its own way. The checksum is of the text that
+// `encode` writes for them, so that text has to stay the same in later releases.
+fn decode_rewritten(study: Str, checksum: Str) -> Archive fails LoadError {
   values = values_of(study)
   archive = json.decode<Archive>(values) catch _ { fail :damaged }
   original = json.encode(archive)
 
   // Decoding overlooks some changes, such as a key that was added.
-  if digest(original) != envelope.checksum or values_of(original) != values { fail :damaged }
+  if digest(original) != checksum or values_of(original) != values { fail :damaged }
   archive
 }
 

@@ -28,7 +28,6 @@ pub fn Dice.below(edit self, n: Int) -> Int {
 
 // Returns the numbers from 0 to n - 1, with every order equally likely.
 pub fn Dice.permutation(edit self, n: Size) -> List<Int> {
-  claim result.size == n and is_permutation(result, range_list(0, n))
   claim is_shuffle(result, n)
 
   var numbers = List.filled_by(n, i => i)
@@ -36,9 +35,12 @@ pub fn Dice.permutation(edit self, n: Size) -> List<Int> {
   numbers
 }
 
-// The numbers from 0 to n - 1, once each.
+// The numbers from 0 to n - 1, once each. Being a permutation says all of that, and is what the
+// lemmas on sorting and counting ask for. The rest is spelled out for proofs that index by a
+// number.
 pub spec fn is_shuffle(numbers: [Int], n: Int) -> Bool {
-  numbers.size == n
+  is_permutation(numbers, range_list(0, n))
+    and numbers.size == n
     and (every number in numbers { 0 <= number < n })
     and (every number in 0..n { numbers.has(number) })
     and numbers.all_distinct(number => number)

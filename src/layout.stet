@@ -27,7 +27,6 @@ pub type Layout {
   claim @sheet_size >= 1 and every at, code in @codes { @owners.get(code) == at / @sheet_size }
   claim every code, _ in @owners { @codes.has(code) }
   claim is_shuffle(@groups, @sample_count) and is_shuffle(@cups, @codes.size)
-  claim is_permutation(@cups, range_list(0, @codes.size))
 
 pub fn Layout.draw(shape: Shape, random: [u8]) -> Layout {
   require shape.sample_count >= 1

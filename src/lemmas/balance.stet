@@ -218,7 +218,7 @@ proof fn dealing_keeps_balance(
   n: Int,
   sheet_size: Int,
 ) {
-  require is_permutation(seats, range_list(0, orders.size)) and is_shuffle(seats, orders.size)
+  require is_shuffle(seats, orders.size)
   require dealt.size == seats.size and every at, seat in seats { dealt[at] == orders[seat] }
   require is_within(1, orders, n, sheet_size)
   claim is_within(1, dealt, n, sheet_size)
