@@ -21,18 +21,30 @@ pub data Printout {
 // Lays the table out as `unicode.format_table` does. That can't be used, since it would drop the
 // marks around a code.
 pub fn Printout.aligned(self) -> Text {
-  var rows = [@titles()] + @rows, widths = List<Int>()
-  for edit row in rows {
-    if widths.size < row.size { widths.grow_to(row.size, 0) }
-    for column, edit cell in row {
-      cell = if column == @code_column { printed_code(cell) } else { printed_text(cell) }
+  var rows: List<List<Text>> = [@titles()]
+  for row in @rows { rows.push(@printed_cells(row)) }
+
+  widths = widths_of(rows)
+  var table = ""
+  for row in rows { add_line(edit table, row, widths) }
+  table
+}
+
+fn Printout.printed_cells(self, row: [Text]) -> List<Text> {
+  List.filled_by(row.size, column => {
+    if column == @code_column { printed_code(row[column]) } else { printed_text(row[column]) }
+  })
+}
+
+fn widths_of(rows: [List<Text>]) -> List<Int> {
+  var widths = List.filled(rows.map(row => row.size).max() else 0, 0)
+  for row in rows {
+    for column, cell in row {
       widths[column] = max(widths[column], unicode.display_width(cell))
     }
   }
 
-  var table = ""
-  for row in rows { add_line(edit table, row, widths) }
-  table
+  widths
 }
 
 fn add_line(edit table: Text, cells: [Text], widths: [Int]) {

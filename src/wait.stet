@@ -23,11 +23,15 @@ pub fn Wait.resume(edit self, judge: Str) fails Refusal {
 }
 
 pub fn Wait.end(edit self) fails Refusal {
-  if not @unfinished.is_empty() {
-    fail :others_still_scoring(@awaited.keys().filter(judge => @unfinished.has(judge)))
-  }
+  if not @unfinished.is_empty() { fail :others_still_scoring(@unfinished_in_order()) }
 
   @is_over = true
+}
+
+fn Wait.unfinished_in_order(self) -> List<Text> {
+  claim result == @judges().filter(judge => @is_for(judge))
+
+  @awaited.filter_map(judge => if @unfinished.has(judge) { judge } else { none })
 }
 
 pub spec fn Wait.judges(self) -> [Text] { @awaited.keys() }
