@@ -38,6 +38,7 @@ pub fn Layout.draw(shape: Shape, random: [u8]) -> Layout {
     shape.sample_count, shape.repeats, shape.judge_count, shape.balanced, shape.edition, random,
   )
   claim result.cups == cups_for(result.codes.size, random)
+  claim if must_be_upright(shape.alphabet, shape.edition) { result.is_upright() }
   claim if shape.balanced {
     is_within(1, result.orders, result.sample_count, result.sheet_size)
   }
@@ -146,6 +147,8 @@ pub proof fn servings_are_apart(layout: Layout, a: Size, i: Size, b: Size, j: Si
   claim are_apart(utf8_chars(layout.codes_of(a)[i]), utf8_chars(layout.codes_of(b)[j]))
 }
 
+pub spec fn Layout.is_upright(self) -> Bool { are_all_upright(@codes) }
+
 pub spec fn Layout.sample_under(self, code: Str) -> Int? {
   at = try @codes.find(code)
   order = try @orders.get(at / @sheet_size)
@@ -160,6 +163,9 @@ pub proof fn sample_under_code(layout: Layout, judge: Size, position: Size) {
 // The cups in the order of the codes, counting from 1.
 pub spec fn Layout.cup_numbers(self) -> [Int] {
   claim is_permutation(result, range_list(1, @orders.size * @sheet_size + 1))
+
+  proof permutation_map(@cups, range_list(0, @codes.size), cup => cup + 1)
+  prove range_list(0, @codes.size).map(cup => cup + 1) == range_list(1, @codes.size + 1)
 
   @cups.map(cup => cup + 1)
 }

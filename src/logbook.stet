@@ -9,7 +9,7 @@ import ./history {
 import ./progress { Progress }
 import ./reading { is_blank, spelling_key }
 import ./refusal { Refusal }
-import ./split { Split, may_take }
+import ./split { Split, bars_follow_the_log, may_take, split_keeps_up }
 
 pub type Logbook {
   pub readonly events: List<Event> = [],
@@ -34,6 +34,9 @@ pub fn Logbook.add(edit self, event: Event, checked_under: Edition) fails Refusa
   signer = event.stamp.by
   if spelling_key(signer).is_empty() { fail :unsigned }
   if lacks_reason(event.action) { fail :no_reason }
+
+  spec earlier = @split
+  proof bars_follow_the_log(@split, @events, signer, checked_under)
   match event.action {
     :took_filling_list => @split.give_filling_list(signer, checked_under)
     :took_labeling_list => @split.give_labeling_list(signer, checked_under)
@@ -45,6 +48,7 @@ pub fn Logbook.add(edit self, event: Event, checked_under: Edition) fails Refusa
     :opened_identities(judge) => @progress.open_identities(judge)
   }
 
+  proof split_keeps_up(earlier, @split, @events, event)
   @events.push(event)
 }
 

@@ -49,6 +49,10 @@ pub fn Progress.unlock(edit self, judge: Str) fails Refusal {
 }
 
 pub fn Progress.open_groups(edit self, judge: Str) fails Refusal {
+  claim succeeds == ((old self).stage(judge) == :closed and (old self).still_scoring().is_empty())
+  claim if fails :others_still_scoring(named) { named == (old self).still_scoring() }
+
+  proof filter_same(@awaited(), other => @wait.is_for(other), other => @stage(other) == :scoring)
   match @stage(judge) {
     :scoring => fail :still_scoring(judge)
     :closed => {

@@ -42,15 +42,26 @@ fn Split.is_barred(self, signer: Str, other_holders: Holders, checked_under: Edi
 fn Split.is_excused(self, signer: Str) -> Bool { @excused.has(latest.person_key(signer)) }
 
 fn keys_of(signer: Str) -> List<(Edition, Text)> {
+  claim every edition: Edition {
+    every person: Text {
+      result.has((edition, person)) == (edition.person_key(signer) == person)
+    }
+  }
+
   Edition.all.map(edition => (edition, edition.person_key(signer)))
 }
 
 // The fields only repeat what the log says.
 pub spec fn Split.agrees_with(self, log: [Event]) -> Bool {
+  are_holders(@fillers, log, :took_filling_list)
+    and are_holders(@labelers, log, :took_labeling_list)
+    and every person: Text { @excused.has(person) == overrode_split(log, person) }
+}
+
+spec fn are_holders(holders: Holders, log: [Event], took_list: Action) -> Bool {
   every person: Text {
-    @excused.has(person) == overrode_split(log, person) and every edition: Edition {
-      @fillers.has((edition, person)) == did(log, edition, person, :took_filling_list)
-        and @labelers.has((edition, person)) == did(log, edition, person, :took_labeling_list)
+    every edition: Edition {
+      holders.has((edition, person)) == did(log, edition, person, took_list)
     }
   }
 }

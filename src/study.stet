@@ -2,7 +2,7 @@
 
 part saving, secrecy, terms, lemmas/study
 
-import ./alphabet { restore_alphabet }
+import ./alphabet { Alphabet, restore_alphabet }
 import ./archive { Archive, LoadError, digest }
 import ./balance { are_triangles_within, is_within, servings_at, servings_in_all }
 import ./cups { FillingList, FillingRow, LabelingList, LabelingRow }
@@ -68,6 +68,10 @@ pub fn Study.new(take plan: Plan, random: [u8]) -> Study fails PlanError {
   claim succeeds == (random.size >= 16 and can_be_run(old plan, latest))
   claim if succeeds { identical(result.plan, old plan) and result.log().is_empty() }
   claim if succeeds { result.edition == latest }
+  claim if succeeds and result.plan.alphabet.chars == Alphabet.digits().chars {
+    result.layout.is_upright()
+  }
+
   claim if succeeds {
     every group in result.group_names.names { not has_word(result.plan.samples, one_i_key(group)) }
   }
