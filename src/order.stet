@@ -37,7 +37,7 @@ pub fn with_repeats(
 
   sample_count = turns.size
   proof if are_shuffles {
-    prove every sample in turns { order.count_of(sample) == 1 } by { once_each(order, sample) }
+    prove every sample in turns { order.count_of(sample) == 1 }
   }
 
   for done in 0..repeats {
@@ -62,13 +62,6 @@ pub fn with_repeats(
 // How many of the first `done` turns go to the one who is `at` in a line of `size`.
 pub spec fn turns_had(at: Int, done: Int, size: Int) -> Int {
   if size <= 0 { 0 } else { done / size + Int(at < done % size) }
-}
-
-proof fn once_each(order: [Int], sample: Int) {
-  require order.all_distinct(served => served)
-  claim order.count_of(sample) == Int(order.has(sample))
-
-  if order.size > 0 { once_each(order[..order.size - 1], sample) }
 }
 
 pub spec fn serves_all(order: [Int], sample_count: Int) -> Bool {

@@ -158,6 +158,8 @@ fn Study.filling_rows(self) -> List<FillingRow> {
     for position, sample in order {
       invariant rows.map(row => row.cup)
         == @layout.cup_numbers()[..seat * @layout.sheet_size + position]
+
+      // Each row pairs a cup with the sample that belongs under its code.
       invariant every row in rows { @sample_in(row.cup) == row.sample }
 
       proof sample_under_code(@layout, seat, position)

@@ -90,7 +90,6 @@ pub proof fn bars_follow_the_log(split: Split, log: [Event], signer: Str, editio
 
   person = edition.person_key(signer)
   latest_person = latest.person_key(signer)
-  prove every key: Text { split.excused.has(key) == overrode_split(log, key) }
   prove split.excused.has(latest_person) == overrode_split(log, latest_person)
   prove split.fillers.has((edition, person)) == did(log, edition, person, :took_filling_list)
   prove split.labelers.has((edition, person)) == did(log, edition, person, :took_labeling_list)
