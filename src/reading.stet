@@ -55,8 +55,8 @@ fn letters_and_digits(key: Str) -> Text {
 pub fn word_keys(name: Str) -> List<Text> { words_of(name).map(word => one_i_key(word)) }
 
 // A word is a whole run of letters, of any script, with their accents. Characters that can't be
-// seen are left out, and don't end one. Words aren't compared between two signatures, so they go by
-// Unicode's letters as they are, and ʼ is part of one.
+// seen are left out, and don't end one. Any of Unicode's letters counts, even ʼ, which is a sign in
+// a person's name. Ending a word there too would change the groups' names that a plan gets.
 fn words_of(name: Str) -> List<Text> {
   var spaced = "", is_in_word = false
   for c in name.chars {

@@ -36,4 +36,5 @@ fn Wait.unfinished_in_order(self) -> List<Text> {
 
 pub spec fn Wait.judges(self) -> [Text] { @awaited.keys() }
 
+// The judge is awaited, and is still scoring.
 pub spec fn Wait.is_for(self, judge: Str) -> Bool { @unfinished.has(judge) }
